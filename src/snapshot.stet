@@ -1,0 +1,64 @@
+// A show snapshot, and the part of it that each desk is sent.
+import json { Json }
+import ./desk { Desk, PerDesk, Settings }
+
+// `owners` says which desk owns each shared preamp.
+pub data Snapshot { owners: Map<Text, Desk>, desks: PerDesk<Settings> }
+
+pub Snapshot is Json
+
+pub type Invalid =
+  | malformed(json.Error)
+  | no_owner(preamp: Text, desk: Desk)
+  | no_gain(preamp: Text, owner: Desk)
+
+pub fn Invalid.message(self) -> Text {
+  match self {
+    :malformed(e) => "{e}"
+    :no_owner(preamp, desk) => "{desk.name} has a gain for {json.quote(preamp)}, which has no owner"
+    :no_gain(preamp, owner) => "{owner.name} owns {json.quote(preamp)}, but has no gain for it"
+  }
+}
+
+pub fn parse(source: [u8]) -> Snapshot {
+  // Every shared preamp gets a gain from its owner.
+  claim if succeeds {
+    every preamp, owner in result.owners { result.desks.at(owner).gains.has(preamp) }
+  }
+
+  // Strict, so that a misspelled field or a preamp with two owners isn't passed over.
+  snapshot = json.decode_strict<Snapshot>(source) catch e { fail Invalid.malformed(e) }
+  for preamp, owner in snapshot.owners {
+    if not snapshot.desks.at(owner).gains.has(preamp) { fail Invalid.no_gain(preamp, owner) }
+  }
+
+  for desk in Desk.all {
+    for preamp, _ in snapshot.desks.at(desk).gains {
+      if not snapshot.owners.has(preamp) { fail Invalid.no_owner(preamp, desk) }
+    }
+  }
+
+  snapshot
+}
+
+// Returns the desk's section, without the gains of preamps that it doesn't own.
+pub fn Snapshot.part_for(self, desk: Desk) -> Settings {
+  claim identical(result.controls, @desks.at(desk).controls)
+  claim every preamp: Text {
+    if @owners.get(preamp) == desk {
+      result.gains.get(preamp) == @desks.at(desk).gains.get(preamp)
+    } else {
+      not result.gains.has(preamp)
+    }
+  }
+
+  var part = copy @desks.at(desk)
+  part.gains.retain((preamp, _) => @owners.get(preamp) == desk)
+  part
+}
+
+// Two desks never fight over a preamp.
+pub proof fn one_desk_sets_each_gain(snapshot: Snapshot, a: Desk, b: Desk, preamp: Text) {
+  require a != b
+  claim not (snapshot.part_for(a).gains.has(preamp) and snapshot.part_for(b).gains.has(preamp))
+}
