@@ -25,3 +25,12 @@ pub data Settings {
 }
 
 pub Settings is Json
+
+// Why a desk didn't do as it was asked.
+pub type Fault =
+  | rejected(reason: Text)
+  | timed_out
+  | exited(code: Int)
+  | killed(signal: Int)
+  | unreachable(cause: Text)  // Its bridge couldn't be run.
+  | garbled(problem: Text)    // Its bridge wrote something that isn't an answer to the request.

@@ -1,4 +1,5 @@
 // A small show that the tests share.
+import ./desk { Desk }
 
 // Each desk has its own idea of both gains, so it shows whose was used.
 pub const show = """
@@ -11,3 +12,14 @@ pub const show = """
     }
   }
   """
+
+// What a desk reports before the recall.
+pub fn soundcheck(desk: Desk) -> Text {
+  controls = match desk {
+    :foh => `{"fader":-10.0,"eq":[80,{"q":0.70}]}`
+    :monitor => `{"fader":-20}`
+    :broadcast => `{"fader":-30,"mute":true}`
+  }
+
+  `{"gains":{"vocal":20.0,"kick":5},"controls":` + controls + "}"
+}

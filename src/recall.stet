@@ -1,0 +1,89 @@
+// Recalls a snapshot on all three desks, or on none.
+import ./desk { Desk, Fault, PerDesk, Settings }
+import ./snapshot { Snapshot }
+
+// Requests don't wait, so the desks work on theirs at the same time. `state` and `confirmation`
+// give the answer to a desk's latest request, once every desk has answered or failed.
+pub port Desks {
+  request_state(desk: Desk)
+  recall(desk: Desk, settings: Settings)
+  revert(desk: Desk, settings: Settings)
+  state(desk: Desk) within forever -> captured(Settings) | failed(Fault)
+  confirmation(desk: Desk) within forever -> confirmed | failed(Fault)
+}
+
+// None stands for a desk that did as it was asked.
+pub type Faults = PerDesk<Fault?>
+
+pub type Outcome = recalled | not_captured(Faults) | reverted(recall: Faults, revert: Faults)
+
+// A recall that the desks have been sent. It has to end in `commit` or `revert`.
+unique type Started { captured: PerDesk<Settings> } must finish
+
+pub fn run(snapshot: Snapshot) -> Outcome {
+  captured = capture() catch Uncaptured(e) { return :not_captured(e.faults) }
+  started = start(snapshot, captured)
+  faults = confirmations()
+  if faults.foh is none and faults.monitor is none and faults.broadcast is none {
+    started.commit()
+    :recalled
+  } else {
+    :reverted(recall: faults, revert: started.revert())
+  }
+}
+
+type Uncaptured { faults: Faults }
+
+fn capture() -> PerDesk<Settings> {
+  for desk in Desk.all { Desks.request_state(desk) }
+  match (state_of(:foh), state_of(:monitor), state_of(:broadcast)) {
+    (:captured(foh), :captured(monitor), :captured(broadcast)) => PerDesk {
+      foh,
+      monitor,
+      broadcast,
+    }
+    (foh, monitor, broadcast) => fail Uncaptured {
+      faults: PerDesk { foh: foh.fault(), monitor: monitor.fault(), broadcast: broadcast.fault() },
+    }
+  }
+}
+
+type Reading = captured(Settings) | failed(Fault)
+
+fn Reading.fault(self) -> Fault? {
+  if self is :failed(fault) { fault } else { none }
+}
+
+fn state_of(desk: Desk) -> Reading {
+  match Desks.state(desk) {
+    :captured(settings) => :captured(settings)
+    :failed(fault) => :failed(fault)
+    :timed_out | :canceled | :malformed => :failed(:timed_out)
+  }
+}
+
+fn start(snapshot: Snapshot, take captured: PerDesk<Settings>) -> Started {
+  for desk in Desk.all { Desks.recall(desk, snapshot.part_for(desk)) }
+  Started { captured }
+}
+
+fn Started.commit(take self) { Started { .. } = take self }
+
+// The desk that failed is reverted too, since it may have applied some of its part.
+fn Started.revert(take self) -> Faults {
+  Started { captured } = take self
+  for desk in Desk.all { Desks.revert(desk, captured.at(desk)) }
+  confirmations()
+}
+
+fn confirmations() -> Faults {
+  PerDesk { foh: fault_of(:foh), monitor: fault_of(:monitor), broadcast: fault_of(:broadcast) }
+}
+
+fn fault_of(desk: Desk) -> Fault? {
+  match Desks.confirmation(desk) {
+    :confirmed => none
+    :failed(fault) => fault
+    :timed_out | :canceled | :malformed => :timed_out
+  }
+}

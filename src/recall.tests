@@ -1,0 +1,80 @@
+import json
+import ./samples { show, soundcheck }
+
+// Desks that do all that they're asked. A test makes one fail by setting its next answer.
+shared type WillingDesks {}
+
+WillingDesks is Desks {
+  fn request_state(self, _desk: Desk) {}
+  fn recall(self, _desk: Desk, _settings: Settings) {}
+  fn revert(self, _desk: Desk, _settings: Settings) {}
+  fn state(self, desk: Desk) -> Desks.state { :captured(state_before(desk)) }
+  fn confirmation(self, _desk: Desk) -> Desks.confirmation { :confirmed }
+}
+
+with Desks = WillingDesks {}
+
+const no_faults: Faults = PerDesk { foh: none, monitor: none, broadcast: none }
+
+fn state_before(desk: Desk) -> Settings {
+  json.try_decode<Settings>(soundcheck(desk)) else panic("the sample is valid")
+}
+
+fn only(failing: Desk, fault: Fault) -> Faults {
+  match failing {
+    :foh => PerDesk { ..no_faults, foh: fault }
+    :monitor => PerDesk { ..no_faults, monitor: fault }
+    :broadcast => PerDesk { ..no_faults, broadcast: fault }
+  }
+}
+
+fn answer_confirmations(faults: Faults) {
+  for desk in Desk.all {
+    Desks.confirmation.answer_next(if faults.at(desk) is some(f) { :failed(f) } else { :confirmed })
+  }
+}
+
+fn recall_show() -> Outcome { run(snapshot.parse(show)) }
+
+test "every desk's state is captured before any recall is sent" {
+  expect recall_show() == :recalled
+  expect Desks.recall.calls.map(call => call.args.desk) == [:foh, :monitor, :broadcast]
+  expect before Desks.recall(_, _) {
+    Desk.all.all(desk => Desks.state(desk) returned :captured(_))
+  }
+
+  expect Desks.revert never called
+}
+
+test "nothing is sent if a desk's state can't be read" (failing: Desk, fault: Fault) {
+  for desk in Desk.all {
+    Desks.state.answer_next(
+      if desk == failing { :failed(fault) } else { :captured(state_before(desk)) }
+    )
+  }
+
+  expect recall_show() == :not_captured(only(failing, fault))
+  expect Desks.recall never called and Desks.revert never called
+}
+
+test "any fault on any desk sends every desk its earlier state" (failing: Desk, fault: Fault) {
+  answer_confirmations(only(failing, fault))
+  expect recall_show() == :reverted(recall: only(failing, fault), revert: no_faults)
+  expect Desks.revert.calls.map(call => (call.args.desk, json.encode(call.args.settings)))
+    == Desk.all.map(desk => (desk, soundcheck(desk)))
+}
+
+test "a revert that fails is reported" {
+  answer_confirmations(only(:foh, :timed_out))
+  answer_confirmations(only(:monitor, :exited(1)))
+  expect recall_show()
+    == :reverted(recall: only(:foh, :timed_out), revert: only(:monitor, :exited(1)))
+}
+
+test "whatever is lost or late, all desks confirm or all are sent their revert" {
+  match simulate(() => recall_show()) {
+    :recalled => expect Desk.all.all(desk => Desks.confirmation(desk) returned :confirmed)
+    :not_captured(_) => expect Desks.recall never called
+    :reverted(_, _) => expect Desk.all.all(desk => Desks.revert(desk) called)
+  }
+}
