@@ -26,11 +26,32 @@ pub data Settings {
 
 pub Settings is Json
 
+// Returns the name of a setting that this has and `other` lacks.
+pub fn Settings.name_missing_from(self, other: Settings) -> Text? {
+  claim (result is none) == other.covers(self)
+
+  for preamp, _ in @gains {
+    if not other.gains.has(preamp) { return preamp }
+  }
+
+  for name, _ in @controls {
+    if not other.controls.has(name) { return name }
+  }
+
+  none
+}
+
+pub spec fn Settings.covers(self, other: Settings) -> Bool {
+  (every preamp, _ in other.gains { @gains.has(preamp) })
+    and (every name, _ in other.controls { @controls.has(name) })
+}
+
 // Why a desk didn't do as it was asked.
 pub type Fault =
   | rejected(reason: Text)
   | timed_out
   | exited(code: Int)
   | killed(signal: Int)
-  | unreachable(cause: Text)  // Its bridge couldn't be run.
-  | garbled(problem: Text)    // Its bridge wrote something that isn't an answer to the request.
+  | unreported(setting: Text)  // Its state lacks something that the recall would set.
+  | unreachable(cause: Text)   // Its bridge couldn't be run.
+  | garbled(problem: Text)     // Its bridge wrote something that isn't an answer to the request.

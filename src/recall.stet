@@ -21,7 +21,7 @@ pub type Outcome = recalled | not_captured(Faults) | reverted(recall: Faults, re
 unique type Started { captured: PerDesk<Settings> } must finish
 
 pub fn run(snapshot: Snapshot) -> Outcome {
-  captured = capture() catch Uncaptured(e) { return :not_captured(e.faults) }
+  captured = capture(snapshot) catch Uncaptured(e) { return :not_captured(e.faults) }
   started = start(snapshot, captured)
   faults = confirmations()
   if faults.foh is none and faults.monitor is none and faults.broadcast is none {
@@ -34,9 +34,9 @@ pub fn run(snapshot: Snapshot) -> Outcome {
 
 type Uncaptured { faults: Faults }
 
-fn capture() -> PerDesk<Settings> {
+fn capture(snapshot: Snapshot) -> PerDesk<Settings> {
   for desk in Desk.all { Desks.request_state(desk) }
-  match (state_of(:foh), state_of(:monitor), state_of(:broadcast)) {
+  match (state_of(:foh, snapshot), state_of(:monitor, snapshot), state_of(:broadcast, snapshot)) {
     (:captured(foh), :captured(monitor), :captured(broadcast)) => PerDesk {
       foh,
       monitor,
@@ -54,9 +54,13 @@ fn Reading.fault(self) -> Fault? {
   if self is :failed(fault) { fault } else { none }
 }
 
-fn state_of(desk: Desk) -> Reading {
+fn state_of(desk: Desk, snapshot: Snapshot) -> Reading {
   match Desks.state(desk) {
-    :captured(settings) => :captured(settings)
+    // A revert couldn't put back a setting that wasn't read.
+    :captured(state) => match snapshot.part_for(desk).name_missing_from(state) {
+      some(name) => :failed(:unreported(name))
+      none => :captured(state)
+    }
     :failed(fault) => :failed(fault)
     :timed_out | :canceled | :malformed => :failed(:timed_out)
   }

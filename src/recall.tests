@@ -57,6 +57,20 @@ test "nothing is sent if a desk's state can't be read" (failing: Desk, fault: Fa
   expect Desks.recall never called and Desks.revert never called
 }
 
+test "nothing is sent if the recall would set what a revert couldn't put back" {
+  name = each("vocal", "fader")
+  Desks.state.answer_next(:captured(json.decode<Settings>(soundcheck(:foh).replace(name, "other"))))
+  expect recall_show() == :not_captured(only(:foh, :unreported(name)))
+  expect Desks.recall never called
+}
+
+test "a desk needn't report the gain of a preamp that it doesn't own" {
+  Desks.state.answer_next(
+    :captured(json.decode<Settings>(soundcheck(:foh).replace("kick", "other")))
+  )
+  expect recall_show() == :recalled
+}
+
 test "any fault on any desk sends every desk its earlier state" (failing: Desk, fault: Fault) {
   answer_confirmations(only(failing, fault))
   expect recall_show() == :reverted(recall: only(failing, fault), revert: no_faults)
