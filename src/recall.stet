@@ -21,6 +21,44 @@ pub type Outcome = recalled | not_captured(Faults) | reverted(recall: Faults, re
 unique type Started { captured: PerDesk<Settings> } must finish
 
 pub fn run(snapshot: Snapshot) -> Outcome {
+  // A desk is only ever sent its own part of the snapshot.
+  claim before Desks.recall(desk, part) { identical(part, snapshot.part_for(desk)) }
+
+  // All three states are captured before any recall, and none is read after one.
+  claim before Desks.recall(_, _) {
+    every desk: Desk { Desks.state(desk) returned :captured(_) }
+  }
+
+  claim before Desks.state(_) { Desks.recall never called }
+
+  // A revert holds exactly what was read from that desk, which covers all that its recall sets.
+  claim before Desks.revert(desk, settings) {
+    any Desks.state(asked) returned :captured(state) {
+      asked == desk and identical(state, settings)
+    }
+  }
+
+  claim before Desks.recall(desk, part) {
+    any Desks.state(asked) returned :captured(state) { asked == desk and state.covers(part) }
+  }
+
+  // No recall can undo a revert.
+  claim before Desks.recall(_, _) { Desks.revert never called }
+
+  // Only a confirmation that follows the recall counts.
+  claim if result is :recalled {
+    after Desks.recall(desk, _) returned _ { Desks.confirmation(desk) returned :confirmed }
+  }
+
+  // It's all or nothing, and the outcome says which.
+  claim match result {
+    :recalled => Desks.revert never called and every desk: Desk {
+      Desks.recall(desk) called and Desks.confirmation(desk) returned :confirmed
+    }
+    :not_captured(_) => Desks.recall never called and Desks.revert never called
+    :reverted(_, _) => every desk: Desk { Desks.revert(desk) called }
+  }
+
   captured = capture(snapshot) catch Uncaptured(e) { return :not_captured(e.faults) }
   started = start(snapshot, captured)
   faults = confirmations()
