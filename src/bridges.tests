@@ -1,0 +1,78 @@
+import exec { FakeExec, FakeStreams, Script, ScriptStep, Scripts }
+
+with Exec, Scripts = FakeExec.new(), Net = FakeStreams.new()
+
+const recalled = `{"type":"recalled"}` + "\n"
+const reverted = `{"type":"reverted"}` + "\n"
+const asked: ScriptStep = :read_until("\n")
+
+fn with_bridges(story: fn(edit Bridges)) {
+  var bridges = Bridges.new(PerDesk { foh: "foh", monitor: "monitor", broadcast: "broadcast" }, 5s)
+  story(edit bridges)
+  bridges.close()
+}
+
+fn Bridges.ask(edit self, desk: Desk, request: Request) -> Answer? {
+  @queue(desk, request)
+  @answer(desk)
+}
+
+test "an answer may come in pieces, and a bridge may idle between requests" {
+  steps: List<ScriptStep> = [
+    asked,
+    :stdout(recalled[..5]),
+    :sleep(4s),
+    :stdout(recalled[5..]),
+    asked,
+    :stdout(reverted),
+    :read_to_end,
+  ]
+  Exec.register("foh", Script { steps })
+  with_bridges((edit bridges) => {
+    expect bridges.ask(:foh, :recall(Settings {})) == :confirmed
+    _ = tasks.sleep(1m)
+    expect bridges.ask(:foh, :revert(Settings {})) == :confirmed
+  })
+
+  expect Exec.calls == [["foh"]]
+}
+
+test "a bridge that hangs, crashes or babbles is replaced for the next request" {
+  (steps, fault): (List<ScriptStep>, Fault) = each(
+    ([asked, :sleep(6s), :stdout(recalled)], :timed_out),
+    ([asked, :stdout(recalled[..5])], :exited(7)),
+    ([asked, :stdout(reverted), :read_to_end], :garbled("it's the answer to another request")),
+    ([asked, :stdout("x".repeat(2 << 20)), :read_to_end], :garbled("the line is too long")),
+  )
+
+  Exec.register_once("foh", Script { steps, code: 7 })
+  Exec.register("foh", Script { steps: [asked, :stdout(reverted), :read_to_end] })
+  with_bridges((edit bridges) => {
+    expect bridges.ask(:foh, :recall(Settings {})) == :failed(fault)
+    expect bridges.ask(:foh, :revert(Settings {})) == :confirmed
+  })
+
+  expect Exec.calls == [["foh"], ["foh"]]
+}
+
+test "a crash while another desk is at work undoes the confirmation of a recall, but not a revert" {
+  (request, line, answer): (Request, Text, Answer) = each(
+    (:recall(Settings {}), recalled, :failed(:exited(7))),
+    (:revert(Settings {}), reverted, :confirmed),
+  )
+
+  Exec.register("foh", Script { steps: [asked, :stdout(line), :sleep(1s)], code: 7 })
+  Exec.register("monitor", Script { steps: [asked, :sleep(2s), :stdout(line), :read_to_end] })
+  with_bridges((edit bridges) => {
+    bridges.queue(:monitor, request)
+    expect bridges.ask(:foh, request) == answer
+    expect bridges.answer(:monitor) == :confirmed
+  })
+}
+
+test "a bridge that won't exit is killed after the timeout" {
+  Exec.register("foh", Script { steps: [asked, :stdout(recalled), :sleep(1h)] })
+  began = Clock.monotonic()
+  with_bridges((edit bridges) => { expect bridges.ask(:foh, :recall(Settings {})) == :confirmed })
+  expect 5s <= Clock.monotonic() - began < 6s
+}
