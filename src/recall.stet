@@ -15,6 +15,10 @@ pub port Desks {
 // None stands for a desk that did as it was asked.
 pub type Faults = PerDesk<Fault?>
 
+pub fn is_clear(faults: Faults) -> Bool {
+  faults.foh is none and faults.monitor is none and faults.broadcast is none
+}
+
 pub type Outcome = recalled | not_captured(Faults) | reverted(recall: Faults, revert: Faults)
 
 // A recall that the desks have been sent. It has to end in `commit` or `revert`.
@@ -62,7 +66,7 @@ pub fn run(snapshot: Snapshot) -> Outcome {
   captured = capture(snapshot) catch Uncaptured(e) { return :not_captured(e.faults) }
   started = start(snapshot, captured)
   faults = confirmations()
-  if faults.foh is none and faults.monitor is none and faults.broadcast is none {
+  if is_clear(faults) {
     started.commit()
     :recalled
   } else {

@@ -1,0 +1,52 @@
+// Tells the engineer how a recall ended.
+import json
+import ./desk { Desk, Fault }
+import ./recall { Faults, Outcome, is_clear }
+
+pub fn exit_code(outcome: Outcome) -> u8 {
+  claim (result == 0) == (outcome is :recalled)
+  claim (result == 3)
+    == (outcome is :reverted(_, faults) and any desk: Desk { faults.at(desk) is not none })
+
+  match outcome {
+    :recalled => 0
+    :not_captured(_) => 1
+    :reverted(_, faults) => if is_clear(faults) { 1 } else { 3 }
+  }
+}
+
+pub fn text(outcome: Outcome) -> Text {
+  lines: List<Text> = match outcome {
+    :recalled => ["All three desks confirmed the snapshot."]
+    :not_captured(faults) => fault_lines("capture", faults) + ["No desk was changed."]
+    :reverted(recall, revert) =>
+      fault_lines("recall", recall) + fault_lines("revert", revert) + [revert_summary(revert)]
+  }
+
+  lines.join("\n")
+}
+
+fn revert_summary(faults: Faults) -> Text {
+  if is_clear(faults) { return "All three desks were reverted." }
+  unrestored = Desk.all.filter(desk => faults.at(desk) is not none).map(desk => desk.name)
+  "THE DESKS MAY DISAGREE. Check by hand: {unrestored.join(", ")}."
+}
+
+fn fault_lines(step: Str, faults: Faults) -> List<Text> {
+  Desk.all.filter_map(
+    desk => faults.at(desk).map(fault => "{desk.name}: {step} failed: {reason(fault)}")
+  )
+}
+
+// A bridge's words are quoted, so that they can't pass for a line of the report.
+fn reason(fault: Fault) -> Text {
+  match fault {
+    :rejected(why) => "the desk rejected it: {json.quote(why)}"
+    :timed_out => "it timed out"
+    :exited(code) => "its bridge exited with code {code}"
+    :killed(signal) => "its bridge was killed by signal {signal}"
+    :unreported(name) => "its state has no {json.quote(name)}, so that couldn't be reverted"
+    :unreachable(cause) => "its bridge couldn't be run: {cause}"
+    :garbled(problem) => "its bridge gave a bad answer: {problem}"
+  }
+}

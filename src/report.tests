@@ -1,0 +1,23 @@
+import ./desk { PerDesk }
+
+const no_faults: Faults = PerDesk { foh: none, monitor: none, broadcast: none }
+
+test "every desk that failed is named, with its reason" {
+  recall: Faults = PerDesk { foh: :timed_out, monitor: :rejected("a\nb"), broadcast: :killed(9) }
+  revert: Faults = PerDesk { foh: :exited(4), monitor: none, broadcast: :garbled("it's noise") }
+  expect text(:reverted(recall, revert)).lines() == [
+    "foh: recall failed: it timed out",
+    `monitor: recall failed: the desk rejected it: "a\nb"`,
+    "broadcast: recall failed: its bridge was killed by signal 9",
+    "foh: revert failed: its bridge exited with code 4",
+    "broadcast: revert failed: its bridge gave a bad answer: it's noise",
+    "THE DESKS MAY DISAGREE. Check by hand: foh, broadcast.",
+  ]
+}
+
+test "a failed capture says that nothing changed" {
+  expect text(:not_captured(PerDesk { ..no_faults, monitor: :unreported("eq") })).lines() == [
+    `monitor: capture failed: its state has no "eq", so that couldn't be reverted`,
+    "No desk was changed.",
+  ]
+}
