@@ -1,12 +1,83 @@
 // These tests run the real main on a simulated machine.
 import exec
-import server/scenarios { CommandResult, run_command, write_file }
+import server/scenarios { CommandResult, run_command, wait, write_file }
+import ./desk { Desk }
 import ./samples { show }
+import ./stage { Mishap, Mix, Rig, Stage, soundcheck_mix }
+
+with Stage = Rig.new()
 
 const arguments = "show.json --foh bridge --monitor bridge --broadcast bridge"
 
 fn with_show(story: fn()) {
-  scenarios.run(main, autostart: false, files: [("show.json", show)], story)
+  scenarios.run(
+    main,
+    autostart: false,
+    files: [("show.json", show)],
+    other_programs: _ => stage.bridge(),
+    story,
+  )
+}
+
+fn show_mix() -> Mix {
+  Map.of_pairs([
+    ("vocal", "31.50"),
+    ("kick", "12"),
+    ("foh fader", "-3"),
+    ("foh eq", "[80,0.70]"),
+    ("monitor fader", "-6"),
+    ("broadcast mute", "false"),
+  ])
+}
+
+table reason_for(mishap: Mishap) -> Str {
+  :reject             => `the desk rejected it: "locked"`
+  :crash              => "its bridge exited with code 9"
+  :hang or :land_late => "it timed out"
+  :babble             => "its bridge gave a bad answer: must be JSON, but has a syntax error at byte 0"
+}
+
+test "a recall sets every desk, and each gain is its owner's" with scenarios {
+  with_show(() => {
+    expect run_command(arguments)
+      == CommandResult { stdout: "All three desks confirmed the snapshot.\n" }
+    expect Stage.heard() == show_mix()
+  })
+}
+
+test "a mishap in the capture changes nothing" (desk: Desk, mishap: Mishap) with scenarios {
+  with_show(() => {
+    Stage.plan_mishap(desk, "read", mishap)
+    expect run_command(arguments) == CommandResult {
+      exit_code: 1,
+      stderr: "{desk.name}: capture failed: {reason_for(mishap)}\nNo desk was changed.\n",
+    }
+
+    expect Stage.requests().all(((_, kind)) => kind == "read")
+  })
+}
+
+test "a mishap in the recall reverts every desk, for good" (desk: Desk, mishap: Mishap)
+    with scenarios {
+  with_show(() => {
+    Stage.plan_mishap(desk, "recall", mishap)
+    expect run_command(arguments) == CommandResult {
+      exit_code: 1,
+      stderr: "{desk.name}: recall failed: {reason_for(mishap)}\nAll three desks were reverted.\n",
+    }
+
+    wait(2h)
+    expect Stage.heard() == soundcheck_mix()
+  })
+}
+
+test "the desks work at the same time, so three that hang cost one timeout" with scenarios {
+  with_show(() => {
+    for desk in Desk.all { Stage.plan_mishap(desk, "recall", :hang) }
+    began = Clock.monotonic()
+    expect run_command("{arguments} --timeout 2s").stderr.count("it timed out") == 3
+    expect 2s <= Clock.monotonic() - began < 3s
+  })
 }
 
 test "a bad command line or snapshot starts no bridge" with scenarios {

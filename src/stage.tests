@@ -1,0 +1,96 @@
+// Three simulated desks on one stage box, and a bridge program for them.
+import io
+import json { Json }
+import tasks
+import ./desk { Desk }
+
+// What a desk or its bridge does with a request. It applies the request before it rejects it,
+// crashes or babbles, which is the worst case for a revert. `land_late` applies it after the
+// timeout.
+pub type Mishap = reject | crash | hang | babble | land_late
+
+// What can be heard. A gain is named for its preamp, and a control as in "foh fader".
+pub type Mix = Map<Text, Text>
+
+pub type Rig { mix: Mix, plan: List<(Desk, Text, Mishap)> = [], log: List<(Desk, Text)> = [] }
+
+pub shared port Stage = Rig { heard, requests, plan_mishap, take_request, state_of, apply }
+
+pub data Message {
+  kind: Text,
+  gains: Map<Text, json.RawJson> = Map(),
+  controls: Map<Text, json.RawJson> = Map(),
+}
+
+Message is Json { kind as "type" }
+
+pub fn soundcheck_mix() -> Mix {
+  Map.of_pairs([
+    ("vocal", "20.0"),
+    ("kick", "5"),
+    ("foh fader", "-10.0"),
+    ("foh eq", "[80,0.70]"),
+    ("monitor fader", "-20"),
+    ("broadcast mute", "true"),
+  ])
+}
+
+pub fn Rig.new() -> Rig { Rig { mix: soundcheck_mix() } }
+
+fn Rig.heard(self) -> Mix { @mix }
+fn Rig.requests(self) -> List<(Desk, Text)> { @log }
+
+// The mishap happens once, at the desk's next request of that kind.
+fn Rig.plan_mishap(edit self, desk: Desk, kind: Str, mishap: Mishap) {
+  @plan.push((desk, kind, mishap))
+}
+
+fn Rig.take_request(edit self, desk: Desk, kind: Str) -> Mishap? {
+  @log.push((desk, kind))
+  @plan.remove(try @plan.find_where(planned => planned.0 == desk and planned.1 == kind)).2
+}
+
+fn Rig.state_of(self, desk: Desk) -> Text {
+  var gains = List<Text>(), controls = List<Text>()
+  for name, value in @mix {
+    match name.cut(' ') {
+      (preamp, none) => gains.push("{json.quote(preamp)}:{value}")
+      (owner, some(control)) => if owner == desk.name {
+        controls.push("{json.quote(control)}:{value}")
+      }
+    }
+  }
+
+  `{"type":"state","gains":{` + gains.join(",") + `},"controls":{` + controls.join(",") + "}}"
+}
+
+fn Rig.apply(edit self, desk: Desk, message: Message) {
+  for preamp, gain in message.gains { @mix[preamp] = gain.text() }
+  for name, value in message.controls { @mix["{desk.name} {name}"] = value.text() }
+}
+
+pub fn bridge() -> u8 {
+  desk = Desk.from_name("{Env.args()[0]}") else panic("a bridge is told its desk")
+  var input = io.stdin()
+  while (input.read_line() catch _ { none }) is some(line) {
+    message = json.decode<Message>(line) catch _ { panic("a request is JSON") }
+    mishap = Stage.take_request(desk, message.kind)
+    if mishap is :hang or mishap is :land_late {
+      if tasks.sleep(if mishap is :hang { 1h } else { 6s }) is not :woke { return 1 }
+    }
+
+    Stage.apply(desk, message)
+    reply: Text = match (mishap, message.kind) {
+      (some(:crash), _) => return 9
+      (some(:reject), _) => `{"type":"rejected","reason":"locked"}`
+      (some(:babble), _) => "?"
+      (_, "read") => Stage.state_of(desk)
+      (_, "recall") => `{"type":"recalled"}`
+      else => `{"type":"reverted"}`
+    }
+
+    io.write_stdout(reply + "\n") catch _ { return 1 }
+  }
+
+  0
+}
