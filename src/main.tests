@@ -71,6 +71,51 @@ test "a mishap in the recall reverts every desk, for good" (desk: Desk, mishap: 
   })
 }
 
+test "a revert survives one mishap, and a second is reported" (
+  desk: Desk,
+  mishap: Mishap,
+  happens_twice: Bool,
+) with scenarios {
+  with_show(() => {
+    Stage.plan_mishap(:monitor, "recall", :reject)
+    Stage.plan_mishap(desk, "revert", mishap)
+    if happens_twice { Stage.plan_mishap(desk, "revert", mishap) }
+    ran = run_command(arguments)
+    cause = "monitor: recall failed: {reason_for(:reject)}"
+    if happens_twice {
+      expect ran.exit_code == 3
+      expect ran.stderr.lines() == [
+        cause,
+        "{desk.name}: revert failed: {reason_for(mishap)}",
+        "THE DESKS MAY DISAGREE. Check by hand: {desk.name}.",
+      ]
+    } else {
+      expect ran
+        == CommandResult { exit_code: 1, stderr: "{cause}\nAll three desks were reverted.\n" }
+      expect Stage.heard() == soundcheck_mix()
+    }
+  })
+}
+
+test "whatever goes wrong, the exit code tells the truth about the mix" (
+  plan: [(Desk, Bool, Mishap)],
+) with scenarios {
+  with_show(() => {
+    for (desk, is_revert, mishap) in plan {
+      Stage.plan_mishap(desk, if is_revert { "revert" } else { "recall" }, mishap)
+    }
+
+    exit_code = run_command(arguments).exit_code
+    wait(2h)
+    expect (exit_code == 0) == plan.all(((_, is_revert, _)) => is_revert)
+    match exit_code {
+      0 => expect Stage.heard() == show_mix()
+      1 => expect Stage.heard() == soundcheck_mix()
+      else => expect exit_code == 3 and Desk.all.all(desk => Stage.requests().has((desk, "revert")))
+    }
+  })
+}
+
 test "the desks work at the same time, so three that hang cost one timeout" with scenarios {
   with_show(() => {
     for desk in Desk.all { Stage.plan_mishap(desk, "recall", :hang) }

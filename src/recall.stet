@@ -119,6 +119,14 @@ fn Started.commit(take self) { Started { .. } = take self }
 fn Started.revert(take self) -> Faults {
   Started { captured } = take self
   for desk in Desk.all { Desks.revert(desk, captured.at(desk)) }
+  faults = confirmations()
+  if is_clear(faults) { return faults }
+
+  // A bridge may have died just as its revert was sent, and a new one can still deliver it.
+  for desk in Desk.all {
+    if faults.at(desk) is not none { Desks.revert(desk, captured.at(desk)) }
+  }
+
   confirmations()
 }
 

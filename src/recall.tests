@@ -78,11 +78,13 @@ test "any fault on any desk sends every desk its earlier state" (failing: Desk, 
     == Desk.all.map(desk => (desk, soundcheck(desk)))
 }
 
-test "a revert that fails is reported" {
+test "a revert that fails is sent again, to that desk alone" {
+  second_try = each(no_faults, only(:monitor, :exited(2)))
   answer_confirmations(only(:foh, :timed_out))
   answer_confirmations(only(:monitor, :exited(1)))
-  expect recall_show()
-    == :reverted(recall: only(:foh, :timed_out), revert: only(:monitor, :exited(1)))
+  answer_confirmations(second_try)
+  expect recall_show() == :reverted(recall: only(:foh, :timed_out), revert: second_try)
+  expect Desks.revert.calls.map(call => call.args.desk) == [:foh, :monitor, :broadcast, :monitor]
 }
 
 test "whatever is lost or late, all desks confirm or all are sent their revert" {
