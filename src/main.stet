@@ -1,6 +1,7 @@
 // Recalls one snapshot on the front-of-house, monitor and broadcast desks, or on none of them.
 import cli
 import io
+import sockets
 import system
 import ./bridges { Bridges }
 import ./desk { PerDesk }
@@ -42,6 +43,11 @@ fn main() -> u8 {
     return io.report(2, "recall: invalid snapshot: {system.unquoted_line(e.message())}")
   }
 
+  // To stop halfway would leave the desks in disagreement, and the timeout bounds every wait.
+  sockets.ignore_signals([:int, :term, :hup, :quit], () => recall_and_report(show, options))
+}
+
+fn recall_and_report(show: snapshot.Snapshot, options: Options) -> u8 {
   var desks = Bridges.new(bridge_commands(options), options.timeout)
   outcome = with Desks = edit desks { recall.run(show) }
   if outcome is :recalled {

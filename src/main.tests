@@ -1,6 +1,7 @@
 // These tests run the real main on a simulated machine.
 import exec
-import server/scenarios { CommandResult, run_command, wait, write_file }
+import unix
+import server/scenarios { CommandResult, run_command, start_command, wait, write_file }
 import ./desk { Desk }
 import ./samples { show }
 import ./stage { Mishap, Mix, Rig, Stage, soundcheck_mix }
@@ -113,6 +114,23 @@ test "whatever goes wrong, the exit code tells the truth about the mix" (
       1 => expect Stage.heard() == soundcheck_mix()
       else => expect exit_code == 3 and Desk.all.all(desk => Stage.requests().has((desk, "revert")))
     }
+  })
+}
+
+test "a signal can't leave the desks half recalled" with scenarios {
+  with_show(() => {
+    Stage.plan_mishap(:monitor, "recall", :hang)
+    process = start_command(arguments)
+    signal: unix.SignalKind = each(:int, :term, :hup, :quit)
+    for _ in 0..2 {
+      wait(1s)
+      process.signal(signal)
+    }
+
+    expect process.wait_for_exit(1m) == 1
+    expect process.stderr()
+      == "monitor: recall failed: it timed out\nAll three desks were reverted.\n"
+    expect Stage.heard() == soundcheck_mix()
   })
 }
 
