@@ -5,3 +5,4 @@ limits src/main.stet
   may read $1
   may run $--foh foh *, $--monitor monitor *, $--broadcast broadcast *
   only src/bridges may use programs
+  only src/recall may use src/recall.Desks

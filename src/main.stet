@@ -1,4 +1,6 @@
 // Recalls one snapshot on the front-of-house, monitor and broadcast desks, or on none of them.
+must only panic explicitly
+
 import cli
 import io
 import sockets

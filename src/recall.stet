@@ -54,6 +54,13 @@ pub fn run(snapshot: Snapshot) -> Outcome {
     after Desks.recall(desk, _) returned _ { Desks.confirmation(desk) returned :confirmed }
   }
 
+  // A desk only counts as restored if it confirmed after its latest revert.
+  claim if result is :reverted(_, faults) {
+    after Desks.revert(desk, _) returned _ {
+      faults.at(desk) is not none or Desks.confirmation(desk) returned :confirmed
+    }
+  }
+
   // It's all or nothing, and the outcome says which.
   claim match result {
     :recalled => Desks.revert never called and every desk: Desk {
