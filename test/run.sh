@@ -18,6 +18,46 @@ expect_text() {
   grep -qF -- "$2" "$1" || { echo "expected '$2' in $1, but got: $(cat "$1")"; exit 1; }
 }
 
+demo=$(dirname "$0")/../demo
+bridge=$demo/bridge.py
+export STAGE=stage.json
+
+recall() { "$PROGRAM" "$@" --foh "$bridge" --monitor "$bridge" --broadcast "$bridge"; }
+
+cp "$demo/soundcheck.json" stage.json
+expect_exit 0 recall "$demo/show.json"
+expect_text out 'All three desks confirmed the snapshot.'
+expect_text stage.json '"vocal": 31.5'
+expect_text stage.json '"kick": 12'
+
+expect_revert() {
+  cp "$demo/soundcheck.json" stage.json
+  (export FAIL="$1"; expect_exit 1 recall "$demo/show.json" --timeout 3s)
+  printf '%s\nAll three desks were reverted.\n' "$2" | diff - err
+  diff "$demo/soundcheck.json" stage.json
+}
+
+expect_revert monitor:reject 'monitor: recall failed: the desk rejected it: "the surface is locked"'
+expect_revert foh:crash 'foh: recall failed: its bridge exited with code 70'
+expect_revert broadcast:hang 'broadcast: recall failed: it timed out'
+
+# Far more than a pipe holds goes each way, and a revert still restores all of it.
+python3 - <<'PYTHON'
+import json
+desks = ["foh", "monitor", "broadcast"]
+def numbered(count, value): return {f"channel/{i}": value for i in range(count)}
+stage = {"gains": numbered(1000, 1), **{desk: numbered(100_000, 2) for desk in desks}}
+section = {"gains": numbered(1000, 3), "controls": numbered(100_000, 4)}
+owners = {name: desks[i % 3] for i, name in enumerate(stage["gains"])}
+with open("before.json", "w") as file: file.write(json.dumps(stage, indent=2) + "\n")
+with open("large.json", "w") as file:
+    json.dump({"owners": owners, "desks": {desk: section for desk in desks}}, file)
+PYTHON
+cp before.json stage.json
+(export FAIL=foh:crash; expect_exit 1 recall large.json --timeout 60s)
+expect_text err 'All three desks were reverted.'
+cmp before.json stage.json
+
 echo '{"owners": {}, "desks": {"foh": {}, "monitor": {}, "broadcast": {}}}' > empty.json
 expect_exit 1 "$PROGRAM" empty.json --foh ./missing --monitor false --broadcast cat
 expect_text err "foh: capture failed: its bridge couldn't be run"
