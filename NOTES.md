@@ -18,3 +18,19 @@
 4. A revert puts back exactly the values that were read before the recall.
 5. The report never says that a desk is recalled or restored unless it confirmed that, and it names
    each desk that failed, and why.
+
+## Other rules
+
+- A snapshot is refused if a gain has no owner, an owner has no gain, or a field is unknown or repeated.
+- A recall is refused, with no desk changed, if it would set something that its desk didn't report,
+  since a revert couldn't put that back.
+- Values pass through as they were written, so no number is rounded. A gain's range is for its desk
+  to judge.
+- The reverts go out once every desk has answered its recall or failed, so no recall overlaps them.
+- A bridge that exits after confirming a recall, while another desk is still at work, fails it.
+- A revert that isn't confirmed is sent once more, to that desk alone.
+- A bridge is killed along with every process that it started. At the end it has one timeout to exit.
+- An answer to a recall or a revert that's over 1 MiB is a bad answer. A state may be of any size.
+- What a bridge writes between its answer and the next request is dropped.
+- Once the snapshot is read, Ctrl-C, SIGTERM, SIGHUP and SIGQUIT are ignored until the run ends.
+- Success is reported on standard output, and a failure on standard error.
