@@ -63,10 +63,11 @@ These hold of the requests that the recall logic makes, whatever answers it gets
   lacks.
 - Either all three desks confirm, or no recall is sent, or all three are sent a revert.
 - A revert holds exactly what was read from that desk before any recall, and no recall follows it.
-- A desk counts as recalled or restored only if a confirmation came after that request. Of those
-  outcomes, only a confirmed recall gives exit code 0, and only an unconfirmed revert gives 3.
+- A desk counts as recalled or restored only if a confirmation came after that request. The exit code
+  that's chosen is 0 just for a confirmed recall, and 3 just for a revert that wasn't confirmed.
 
 The rest is only tested: that valid snapshots are accepted and healthy desks are recalled, reading
-and writing JSON, running the bridges and matching their answers to requests, timeouts, signals and
-the report's words. The tests use simulated desks, and the demo bridge with 100,000 controls a desk.
+and writing JSON, running the bridges and matching their answers to requests, timeouts, signals, the
+report's words and the command that joins these up. The tests use simulated desks, and the demo
+bridge with 100,000 controls a desk.
 No real desk has been tried, and a bridge's confirmation is taken on trust.
