@@ -8,6 +8,9 @@
   desk sent the state that it reported, so each revert holds that desk's own reading. A bridge whose
   desk can show a stale gain should leave the preamps that it doesn't own out of its state.
 - **What messages does a bridge speak?** The spec doesn't say, so README.md defines them.
+- **Should an answer name its request?** Today it doesn't, so a stray line that's written just after
+  a request was sent is taken as its answer, even if the bridge hasn't read the request yet. An id in
+  each would rule that out, but every bridge would have to change.
 
 ## Rules that must always hold
 
@@ -31,6 +34,9 @@
 - A revert that isn't confirmed is sent once more, to that desk alone.
 - A bridge is killed along with every process that it started. At the end it has one timeout to exit.
 - An answer to a recall or a revert that's over 1 MiB is a bad answer. A state may be of any size.
-- What a bridge writes between its answer and the next request is dropped.
+- What a bridge writes between its answer and the next request is dropped. A request counts as sent
+  with its last two bytes, which wait until the rest is written and the bridge is seen to be quiet.
+  That adds about 5 ms. A bridge that never stops writing times out. A new bridge has no earlier
+  answer, so its first line is always taken as one.
 - Once the snapshot is read, Ctrl-C, SIGTERM, SIGHUP and SIGQUIT are ignored until the run ends.
 - Success is reported on standard output, and a failure on standard error.

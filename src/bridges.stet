@@ -12,6 +12,13 @@ import ./recall { Desks }
 // mustn't use up our memory before they're reverted.
 const max_confirmation_bytes = 1 << 20
 
+// A request's closing brace and line break. No bridge can answer before it has these, so they're
+// held back until all that it wrote earlier has been dropped.
+const ending_bytes = 2
+
+// Lets a bridge that had filled its pipe write again, so that it isn't taken to be quiet.
+const quiet_time = 5ms
+
 pub type Bridges {
   commands: PerDesk<Command>,
   timeout: Duration,
@@ -21,12 +28,18 @@ pub type Bridges {
 
 type Exchange { request: Request, progress: Progress }
 
-// A bridge that misbehaves is `dying` until it's gone, so that it can't act after its replacement.
-type Progress = unsent | awaited(LineReader) | dying(Fault) | done(Answer)
+type Progress =
+  | unsent
+  | sending(rest: List<u8>)  // More can go as soon as the bridge is seen to be quiet.
+  | blocked(rest: List<u8>)  // The bridge has yet to take what it was sent.
+  | awaited(LineReader)
+  | dying(Fault)  // It misbehaved, and has to be gone before it's replaced.
+  | done(Answer)
 
 // `timeout` is how long a bridge has for each answer. A bridge starts when it's first needed.
 pub fn Bridges.new(take commands: PerDesk<Command>, timeout: Duration) -> Bridges {
-  running = Children<Desk>.new(max_queued_bytes: system.no_limit)
+  // With no room to queue, a request's ending is only accepted once the rest has been written.
+  running = Children<Desk>.new(max_queued_bytes: 0)
   Bridges { commands, timeout, running, exchanges: Map() }
 }
 
@@ -71,16 +84,17 @@ fn Bridges.queue(edit self, desk: Desk, take request: Request) {
 
 // Runs all the exchanges to their end, and returns this desk's answer, or none if it's canceled.
 fn Bridges.answer(edit self, desk: Desk) -> Answer? {
-  for other in Desk.all { @send_if_unsent(other) }
+  for other in Desk.all { @begin_if_unsent(other) }
+  _ = @handle_events()  // A start may have failed, and a wait reads nothing while events are left.
   while @exchanges.any((_, exchange) => exchange.progress is not :done(_)) {
     if tasks.is_canceled() { return none }
-    @running.wait()
-    while @running.next() is some(event) {
-      match take event {
-        :output(sender, bytes) => @receive(sender, bytes)
-        :exited(ended, run) => @note_exit(ended, run.status)
-        :error(_, _) | :writable(_) => {}
-      }
+
+    // A bridge is quiet if a wait, however it ends, reads nothing from it.
+    ready = Desk.all.filter(other => @exchanges.get(other)?.progress is some(:sending(_)))
+    tasks.limit_waits(if ready.is_empty() { forever } else { quiet_time }, () => @running.wait())
+    writers = @handle_events()
+    for other in ready {
+      if not writers.has(other) { @send_more(other) }
     }
   }
 
@@ -88,16 +102,62 @@ fn Bridges.answer(edit self, desk: Desk) -> Answer? {
   copy answer
 }
 
-fn Bridges.send_if_unsent(edit self, desk: Desk) {
+// Returns the desks whose bridges wrote something.
+fn Bridges.handle_events(edit self) -> List<Desk> {
+  var writers = List<Desk>()
+  while @running.next() is some(event) {
+    match take event {
+      :output(desk, bytes) => {
+        writers.push_unique(desk)
+        @receive(desk, bytes)
+      }
+      :writable(desk) => @unblock(desk)
+      :exited(desk, run) => @note_exit(desk, run.status)
+      :error(_, _) => {}
+    }
+  }
+
+  writers
+}
+
+fn Bridges.begin_if_unsent(edit self, desk: Desk) {
   edit exchange = @exchanges.get(desk) else return
   if exchange.progress is not :unsent { return }
-  if not @running.has(desk) { _ = @running.add(desk, start(@commands.at(desk))) }
+  line = exchange.request.line()
+  if @running.has(desk) {
+    exchange.progress = :sending(line.into_bytes())
+    @send_more(desk)
+  } else {
+    // A new bridge has no earlier answer, so none of its output is dropped.
+    _ = @running.add(desk, start(@commands.at(desk)))
+    _ = @running.send(desk, line)
+    exchange.progress = awaiting(exchange.request)
+  }
 
-  // A bridge that no longer takes input goes on to exit or time out, which is then its answer.
-  _ = @running.send(desk, exchange.request.line())
   @running.set_time_limit(desk, @timeout)
-  max_bytes = if exchange.request is :read { system.no_limit } else { max_confirmation_bytes }
-  exchange.progress = :awaited(LineReader.new_fail_fast(max_bytes))
+}
+
+// Sends all of a request but its ending, or if that's all that is left, the ending.
+fn Bridges.send_more(edit self, desk: Desk) {
+  edit exchange = @exchanges.get(desk) else panic("only a request is sent")
+  :sending(rest) = exchange.progress else return
+  (body, ending) = (rest[..max(rest.size - ending_bytes, 0)], rest.last_items(ending_bytes))
+  exchange.progress = match @running.send(desk, if body.is_empty() { ending } else { body }) {
+    :queued => if body.is_empty() { awaiting(exchange.request) } else { :sending(copy ending) }
+
+    // A bridge that no longer takes input goes on to exit or time out, which is then its answer.
+    :full | :closed => :blocked(rest)
+  }
+}
+
+fn Bridges.unblock(edit self, desk: Desk) {
+  edit exchange = @exchanges.get(desk) else panic("a bridge only starts for a request")
+  if exchange.progress is :blocked(rest) { exchange.progress = :sending(rest) }
+}
+
+fn awaiting(request: Request) -> Progress {
+  max_bytes = if request is :read { system.no_limit } else { max_confirmation_bytes }
+  :awaited(LineReader.new_fail_fast(max_bytes))
 }
 
 fn start(command: Command) -> exec.StartResult {
@@ -118,7 +178,7 @@ fn Bridges.receive(edit self, desk: Desk, take bytes: List<u8>) {
   edit exchange = @exchanges.get(desk) else panic("a bridge only starts for a request")
   answer = match edit exchange.progress {
     :awaited(lines) => next_answer(exchange.request, edit lines, edit bytes) else return
-    :unsent | :dying(_) | :done(_) => return
+    :unsent | :sending(_) | :blocked(_) | :dying(_) | :done(_) => return
   }
 
   if answer is :failed(:garbled(problem)) {
@@ -146,7 +206,7 @@ fn Bridges.note_exit(edit self, desk: Desk, status: exec.ExitStatus) {
     :done(_) if exchange.request is :revert(_) => return  // The desk is restored all the same.
 
     // A crash fails a read or a recall even after its answer, while other desks are still at work.
-    :unsent | :awaited(_) | :done(_) => fault_for(status)
+    :unsent | :sending(_) | :blocked(_) | :awaited(_) | :done(_) => fault_for(status)
   }
 
   exchange.progress = :done(:failed(fault))

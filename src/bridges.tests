@@ -2,8 +2,11 @@ import exec { FakeExec, FakeStreams, Script, ScriptStep, Scripts }
 
 with Exec, Scripts = FakeExec.new(), Net = FakeStreams.new()
 
+const state = `{"type":"state"}` + "\n"
 const recalled = `{"type":"recalled"}` + "\n"
 const reverted = `{"type":"reverted"}` + "\n"
+const rejected = `{"type":"rejected","reason":"locked"}` + "\n"
+const locked: Answer = :failed(:rejected("locked"))
 const asked: ScriptStep = :read_until("\n")
 
 fn with_bridges(story: fn(edit Bridges)) {
@@ -75,4 +78,71 @@ test "a bridge that won't exit is killed after the timeout" {
   began = Clock.monotonic()
   with_bridges((edit bridges) => { expect bridges.ask(:foh, :recall(Settings {})) == :confirmed })
   expect 5s <= Clock.monotonic() - began < 6s
+}
+
+test "what a bridge writes between its answer and the next request is dropped" {
+  stray: Text = each("ready\n", recalled, recalled[..5], recalled.repeat(20_000))
+  delay = each(0s, 3ms)
+  (line, answer): (Text, Answer) = each((recalled, :confirmed), (rejected, locked))
+  steps: List<ScriptStep> = [
+    asked,
+    :stdout(state),
+    :sleep(delay),
+    :stdout(stray),
+    asked,
+    :stdout(line),
+    :read_to_end,
+  ]
+  Exec.register("foh", Script { steps })
+  with_bridges((edit bridges) => {
+    expect bridges.ask(:foh, :read) == :captured(Settings {})
+    _ = tasks.sleep(10ms)  // The tool is busy, and reads nothing.
+    expect bridges.ask(:foh, :recall(Settings {})) == answer
+  })
+
+  expect Exec.calls == [["foh"]]
+  expect Exec.stdin_of(0) == Request.read.line() + Request.recall(Settings {}).line()
+}
+
+test "a stray line can't confirm a revert, even while another bridge fails to start" {
+  steps: List<ScriptStep> = [
+    asked,
+    :stdout(recalled),
+    :sleep(3ms),
+    :stdout(reverted),
+    asked,
+    :stdout(rejected),
+    :read_to_end,
+  ]
+  Exec.register("foh", Script { steps })
+  Exec.register("monitor", Script { runnable: false })
+  with_bridges((edit bridges) => {
+    expect bridges.ask(:foh, :recall(Settings {})) == :confirmed
+    _ = tasks.sleep(10ms)
+    bridges.queue(:monitor, :revert(Settings {}))
+    expect bridges.ask(:foh, :revert(Settings {})) == locked
+    expect bridges.answer(:monitor) == :failed(:unreachable("it isn't a program"))
+  })
+}
+
+test "a bridge may answer as soon as it has a request's last brace" {
+  steps: List<ScriptStep> = [
+    asked,
+    :stdout(state),
+    :read_until(`"controls":{}}`),
+    :stdout(recalled),
+    :read_to_end,
+  ]
+  Exec.register("foh", Script { steps })
+  with_bridges((edit bridges) => {
+    expect bridges.ask(:foh, :read) == :captured(Settings {})
+    expect bridges.ask(:foh, :recall(Settings {})) == :confirmed
+  })
+}
+
+test "a new bridge's first line is its answer, however early it comes" {
+  Exec.register("foh", Script { steps: [:stdout("ready\n"), asked, :stdout(state), :read_to_end] })
+  with_bridges((edit bridges) => {
+    expect bridges.ask(:foh, :read) is some(:failed(:garbled(_)))
+  })
 }
