@@ -39,4 +39,5 @@
   That adds about 5 ms. A bridge that never stops writing times out. A new bridge has no earlier
   answer, so its first line is always taken as one.
 - Once the snapshot is read, Ctrl-C, SIGTERM, SIGHUP and SIGQUIT are ignored until the run ends.
-- Success is reported on standard output, and a failure on standard error.
+- Success is reported on standard output, and a failure on standard error. If standard output can't
+  be written, the success goes to standard error too. A lost report never changes the exit code.

@@ -26,6 +26,9 @@ every desk is sent the state that it had before, and the report says which desk 
 | 1 | The recall failed. Either no desk was changed, or all three confirmed their reverts. |
 | 2 | The command line or the snapshot is wrong. No bridge was started. |
 | 3 | The recall failed and a desk didn't confirm its revert, so check that desk by hand. |
+| Any other | The tool itself crashed or was killed, so check every desk by hand. |
+
+A recall's exit code is the same even if its report can't be written.
 
 Run one recall at a time. The captured states are only in memory, so nothing is reverted if the tool
 itself gets SIGKILL or loses power.

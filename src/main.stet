@@ -53,11 +53,16 @@ fn recall_and_report(show: snapshot.Snapshot, options: Options) -> u8 {
   var desks = Bridges.new(bridge_commands(options), options.timeout)
   outcome = with Desks = edit desks { recall.run(show) }
   if outcome is :recalled {
-    Console.print(report.text(outcome))
+    print_success(report.text(outcome))
   } else {
     io.print_error(report.text(outcome))
   }
 
   desks.close()
   report.exit_code(outcome)
+}
+
+// The exit code is about the desks, so lost output mustn't change it, as it would after a print.
+fn print_success(message: Str) {
+  io.write_stdout("{message}\n") catch e { io.print_error("recall: {e.unquoted()}\n{message}") }
 }

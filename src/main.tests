@@ -46,6 +46,16 @@ test "a recall sets every desk, and each gain is its owner's" with scenarios {
   })
 }
 
+test "a confirmed recall exits with 0 even if nobody reads its output" with scenarios {
+  with_show(() => {
+    process = start_command(arguments, has_piped_output: true)
+    process.close_output()
+    expect process.wait_for_exit(1m) == 0
+    expect process.stderr().lines().last() == "All three desks confirmed the snapshot."
+    expect Stage.heard() == show_mix()
+  })
+}
+
 test "a mishap in the capture changes nothing" (desk: Desk, mishap: Mishap) with scenarios {
   with_show(() => {
     Stage.plan_mishap(desk, "read", mishap)

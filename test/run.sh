@@ -30,6 +30,18 @@ expect_text out 'All three desks confirmed the snapshot.'
 expect_text stage.json '"vocal": 31.5'
 expect_text stage.json '"kick": 12'
 
+# The exit code is about the desks, whatever becomes of the report.
+full_output() { "$@" > /dev/full; }
+closed_output() { "$@" >&-; }
+full_errors() { "$@" 2> /dev/full; }
+for lose in full_output closed_output; do
+  expect_exit 0 "$lose" recall "$demo/show.json"
+  expect_text err 'recall: standard output: '
+  expect_text err 'All three desks confirmed the snapshot.'
+done
+expect_exit 0 full_errors full_output recall "$demo/show.json"
+(export FAIL=monitor:reject; expect_exit 1 full_errors recall "$demo/show.json")
+
 expect_revert() {
   cp "$demo/soundcheck.json" stage.json
   (export FAIL="$1"; expect_exit 1 recall "$demo/show.json" --timeout 3s)
