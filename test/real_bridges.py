@@ -4,9 +4,11 @@
 This file is the bridge too, when it's given a desk's name. The variable FOH says what that desk's
 bridge does, and the other two behave.
 """
+import fcntl
 import json
 import os
 import select
+import signal
 import subprocess
 import sys
 import time
@@ -14,8 +16,12 @@ import time
 DESKS = ["foh", "monitor", "broadcast"]
 CONFIRMED = "All three desks confirmed the snapshot.\n"
 REVERTED = "All three desks were reverted.\n"
+REFUSAL = 'foh: recall failed: the desk rejected it: "locked"\n'
 RECALLED = '{"type":"recalled"}'
 REJECTED = '{"type":"rejected","reason":"locked"}'
+
+# In the build that the tests get, Stet's runtime logs this when it kills a helper.
+NOTICE = "Exec: a child started with group: :tree exited, and the processes that it left running"
 
 
 def controls(count):
@@ -35,9 +41,46 @@ def bridge(desk):
             if "stray" in plan:
                 write_stray(plan)
         elif kind == "revert":
-            say('{"type":"reverted"}')
+            say(REJECTED if is_helper_alive() else '{"type":"reverted"}')
         else:
-            say(plan.get("recall", RECALLED))
+            recall(plan)
+
+
+def recall(plan):
+    if plan.get("starts_helper"):
+        start_helper()
+    for name in plan.get("signals", []):
+        os.killpg(os.getsid(0), signal.Signals[name])  # The tool leads the session.
+    match plan.get("recall", RECALLED):
+        case "crash":
+            sys.exit(70)
+        case "hang":
+            time.sleep(60)
+        case line:
+            say(line)
+
+
+def start_helper():
+    """Leaves an orphan outside the bridge's process group, which holds a lock while it lives."""
+    with open("helper.lock", "w") as lock:
+        fcntl.flock(lock, fcntl.LOCK_EX)
+        subprocess.run(
+            "sleep 60 > /dev/null 2>&1 &",
+            shell=True,
+            check=True,
+            start_new_session=True,
+            pass_fds=[lock.fileno()],
+        )
+    assert is_helper_alive()
+
+
+def is_helper_alive():
+    with open("helper.lock", "w") as lock:
+        try:
+            fcntl.flock(lock, fcntl.LOCK_SH | fcntl.LOCK_NB)
+        except BlockingIOError:
+            return True
+    return False
 
 
 def write_stray(plan):
@@ -48,29 +91,55 @@ def write_stray(plan):
     say(plan["stray"])
 
 
-def expect(plan, exit_code, stdout, stderr):
+def expect(plan, exit_code, stdout, stderr, timeout="60s"):
     foh = {"controls": controls(plan.get("controls", 0))}
     with open("show.json", "w") as file:
         json.dump({"owners": {}, "desks": {"foh": foh, "monitor": {}, "broadcast": {}}}, file)
     options = [f"--{desk}={os.path.abspath(__file__)}" for desk in DESKS]
     ran = subprocess.run(
-        [os.environ["PROGRAM"], "show.json", "--timeout=60s", *options],
+        [os.environ["PROGRAM"], "show.json", f"--timeout={timeout}", *options],
         env={**os.environ, "FOH": json.dumps(plan)},
         capture_output=True,
         text=True,
+        start_new_session=True,
     )
-    assert (ran.returncode, ran.stdout, ran.stderr) == (exit_code, stdout, stderr), (plan, ran)
+    report = "".join(line for line in ran.stderr.splitlines(True) if not line.startswith(NOTICE))
+    assert (ran.returncode, ran.stdout, report) == (exit_code, stdout, stderr), (plan, ran)
 
 
 def test_stray_lines_are_dropped():
-    refusal = 'foh: recall failed: the desk rejected it: "locked"\n'
     for waits_for_recall in [False, True]:
         plan = {"controls": 100_000, "waits_for_recall": waits_for_recall}
         expect({**plan, "stray": "ready"}, 0, CONFIRMED, "")
-        expect({**plan, "stray": RECALLED, "recall": REJECTED}, 1, "", refusal + REVERTED)
+        expect({**plan, "stray": RECALLED, "recall": REJECTED}, 1, "", REFUSAL + REVERTED)
+
+
+def test_a_helper_is_gone_before_any_revert():
+    """It could apply the recall afterward. Every bridge rejects a revert while it lives."""
+    for mishap, reason in [
+        ("crash", "its bridge exited with code 70"),
+        ("hang", "it timed out"),
+        ('{"type":"reverted"}', "its bridge gave a bad answer: it's the answer to another request"),
+    ]:
+        report = f"foh: recall failed: {reason}\n{REVERTED}"
+        expect({"starts_helper": True, "recall": mishap}, 1, "", report, timeout="5s")
+
+
+def test_a_helper_is_gone_at_the_end():
+    expect({"starts_helper": True}, 0, CONFIRMED, "")
+    assert not is_helper_alive()
+
+
+def test_a_terminals_signals_stop_neither_the_tool_nor_a_bridge():
+    signals = ["SIGINT", "SIGQUIT", "SIGHUP", "SIGTERM"]
+    expect({"signals": signals}, 0, CONFIRMED, "")
+    expect({"signals": signals, "recall": REJECTED}, 1, "", REFUSAL + REVERTED)
 
 
 if len(sys.argv) > 1:
     bridge(sys.argv[1])
 else:
     test_stray_lines_are_dropped()
+    test_a_helper_is_gone_before_any_revert()
+    test_a_helper_is_gone_at_the_end()
+    test_a_terminals_signals_stop_neither_the_tool_nor_a_bridge()
