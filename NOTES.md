@@ -33,7 +33,8 @@
 - A bridge that exits after confirming a recall, while another desk is still at work, fails it.
 - A revert that isn't confirmed is sent once more, to that desk alone.
 - A bridge is killed along with every process that it started. At the end it has one timeout to exit.
-- An answer to a recall or a revert that's over 1 MiB is a bad answer. A state may be of any size.
+- An answer to a recall or a revert that's over 1 MiB, with its line break, is a bad answer. A
+  state may be of any size.
 - What a bridge writes between its answer and the next request is dropped. A request counts as sent
   with its last two bytes, which wait until the rest is written and the bridge is seen to be quiet.
   That adds about 5 ms. A bridge that never stops writing times out. A new bridge has no earlier

@@ -146,3 +146,67 @@ test "a new bridge's first line is its answer, however early it comes" {
     expect bridges.ask(:foh, :read) is some(:failed(:garbled(_)))
   })
 }
+
+test "a bridge that fails and then exits keeps its first fault" {
+  request: Request = each(:read, :recall(Settings {}), :revert(Settings {}))
+  (line, answer): (Text, Answer) = each((rejected, locked), ("\{\n", Request.read.answer_in("\{")))
+
+  // The monitor is slow, so that the exit is seen before the answer is given.
+  Exec.register("foh", Script { steps: [asked, :stdout(line), :sleep(1s)], code: 7 })
+  Exec.register("monitor", Script { steps: [asked, :sleep(2s), :stdout(rejected), :read_to_end] })
+  with_bridges((edit bridges) => {
+    bridges.queue(:monitor, request)
+    expect bridges.ask(:foh, request) == answer
+  })
+}
+
+test "a bridge that died after its state was read fails the recall, and isn't replaced for it" {
+  Exec.register("foh", Script { steps: [asked, :stdout(state), :sleep(1s)], code: 7 })
+  with_bridges((edit bridges) => {
+    expect bridges.ask(:foh, :read) == :captured(Settings {})
+    _ = tasks.sleep(2s)
+    expect bridges.ask(:foh, :recall(Settings {})) == :failed(:exited(7))
+  })
+
+  expect Exec.calls == [["foh"]]
+}
+
+test "a bridge that never stops writing times out, and holds up no other" {
+  chatter = List.filled(3000, 0).flat_map(_ => [ScriptStep.stdout("busy\n"), :sleep(2ms)])
+  Exec.register("foh", Script { steps: [asked, :stdout(state)] + chatter })
+  steps: List<ScriptStep> = [asked, :stdout(state), asked, :stdout(recalled), :read_to_end]
+  Exec.register("monitor", Script { steps })
+  with_bridges((edit bridges) => {
+    for desk in [Desk.monitor, :foh] { expect bridges.ask(desk, :read) == :captured(Settings {}) }
+    bridges.queue(:monitor, :recall(Settings {}))
+    expect bridges.ask(:foh, :recall(Settings {})) == :failed(:timed_out)
+    expect bridges.answer(:monitor) == :confirmed
+  })
+}
+
+test "a confirmation may take 1 MiB with its line break, and a state any size" {
+  too_long: Answer = :failed(:garbled("the line is too long"))
+  (request, line, size, answer): (Request, Text, Size, Answer) = each(
+    (:recall(Settings {}), recalled, 1 << 20, :confirmed),
+    (:recall(Settings {}), recalled, (1 << 20) + 1, too_long),
+    (:revert(Settings {}), reverted, (1 << 20) + 1, too_long),
+    (:read, state, 2 << 20, :captured(Settings {})),
+  )
+
+  padded = " ".repeat(size - line.size) + line
+  Exec.register("foh", Script { steps: [asked, :stdout(padded), :read_to_end] })
+  with_bridges((edit bridges) => { expect bridges.ask(:foh, request) == answer })
+}
+
+test "a bridge is asked to exit, so closing needn't take the timeout" {
+  Exec.register("foh", Script { steps: [asked, :stdout(recalled), :read_to_end, :sleep(1s)] })
+  began = Clock.monotonic()
+  with_bridges((edit bridges) => { expect bridges.ask(:foh, :recall(Settings {})) == :confirmed })
+  expect 1s <= Clock.monotonic() - began < 2s
+}
+
+test "each way that a bridge ends has its own fault" {
+  expect fault_for(:killed(11)) == :killed(11)
+  expect fault_for(:needs_terminal) == :unreachable("it needs a terminal")
+  expect fault_for(:failed(:denied)) == :unreachable("{system.FsError.denied}")
+}
