@@ -24,7 +24,7 @@ every desk is sent the state that it had before, and the report says which desk 
 |-|-|
 | 0 | All three desks confirmed the snapshot. |
 | 1 | The recall failed. Either no desk was changed, or all three confirmed their reverts. |
-| 2 | The command line or the snapshot is wrong. No bridge was started. |
+| 2 | The command line or the snapshot is wrong, or can't be read. No bridge was started. |
 | 3 | The recall failed and a desk didn't confirm its revert, so check that desk by hand. |
 | Any other | The tool itself crashed or was killed, so check every desk by hand. |
 

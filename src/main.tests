@@ -1,5 +1,7 @@
 // These tests run the real main on a simulated machine.
 import exec
+import json { Json }
+import sim
 import unix
 import server/scenarios { CommandResult, run_command, start_command, wait, write_file }
 import ./desk { Desk }
@@ -31,6 +33,17 @@ fn show_mix() -> Mix {
   ])
 }
 
+const preamps: List<Text> = ["vocal", "kick"]
+
+fn by_preamp<T: Json + Copy>(values: [T?; 2]) -> Text {
+  var object = Map<Text, T>()
+  for at, preamp in preamps {
+    if values[at] is some(value) { object[preamp] = value }
+  }
+
+  json.encode(object)
+}
+
 table reason_for(mishap: Mishap) -> Str {
   :reject             => `the desk rejected it: "locked"`
   :crash              => "its bridge exited with code 9"
@@ -43,6 +56,29 @@ test "a recall sets every desk, and each gain is its owner's" with scenarios {
     expect run_command(arguments)
       == CommandResult { stdout: "All three desks confirmed the snapshot.\n" }
     expect Stage.heard() == show_mix()
+  })
+}
+
+test "any snapshot is either refused, or heard with its owners' gains" with scenarios {
+  // Each pair is for the vocal and the kick, and none leaves that preamp out.
+  owners: [Desk?; 2] = [each(none, :foh, :monitor, :broadcast), each(:foh, :monitor, :broadcast)]
+  gains: [[Int?; 2]; 3] = [[each(none, 31), 11], [each(none, 32), 12], [each(none, 33), 13]]
+  var mix = soundcheck_mix(), is_valid = true
+  for at, preamp in preamps {
+    match owners[at] {
+      some(owner) => match gains[Int(owner)][at] {
+        some(gain) => mix[preamp] = "{gain}"
+        none => is_valid = false
+      }
+      none => if gains.any(row => row[at] is not none) { is_valid = false }
+    }
+  }
+
+  sections = Desk.all.map(desk => "\"{desk.name}\":\{\"gains\":{by_preamp(gains[Int(desk)])}}")
+  with_show(() => {
+    write_file("show.json", "\{\"owners\":{by_preamp(owners)},\"desks\":\{{sections.join(",")}}}")
+    expect run_command(arguments).exit_code == if is_valid { 0 } else { 2 }
+    expect Stage.heard() == if is_valid { mix } else { soundcheck_mix() }
   })
 }
 
@@ -64,7 +100,7 @@ test "a mishap in the capture changes nothing" (desk: Desk, mishap: Mishap) with
       stderr: "{desk.name}: capture failed: {reason_for(mishap)}\nNo desk was changed.\n",
     }
 
-    expect Stage.requests().all(((_, kind)) => kind == "read")
+    expect Stage.requests().all(((_, kind)) => kind == "read" or kind == "exit")
   })
 }
 
@@ -123,6 +159,60 @@ test "whatever goes wrong, the exit code tells the truth about the mix" (
       0 => expect Stage.heard() == show_mix()
       1 => expect Stage.heard() == soundcheck_mix()
       else => expect exit_code == 3 and Desk.all.all(desk => Stage.requests().has((desk, "revert")))
+    }
+  })
+}
+
+test "whatever befalls the processes and pipes, the exit code tells the truth" with scenarios {
+  with_show(() => {
+    if each(false, true) { Stage.plan_mishap(:monitor, "recall", :reject) }
+
+    // The tool's own death is left out, since the captured states are only in its memory.
+    ran = simulate(except: [:crash, :power_loss], () => run_command(arguments))
+    wait(2h)
+    match ran.exit_code {
+      0 => expect Stage.heard() == show_mix()
+      1 => expect Stage.heard() == soundcheck_mix()
+      2 => expect Exec.calls.is_empty() and sim.had_generated_fault()
+      else => {
+        expect ran.exit_code == 3 and sim.had_generated_fault()
+        expect ran.stderr.contains("THE DESKS MAY DISAGREE.") or Stderr.write returned :failed(_)
+      }
+    }
+  })
+}
+
+test "a slow desk's recall can't land after the reverts" (slow: Desk, failing: Desk)
+    with scenarios {
+  with_show(() => {
+    Stage.slow_down(slow, 4s)
+    Stage.plan_mishap(failing, "recall", :reject)
+    process = start_command(arguments)
+    wait(3900ms)
+    expect not Stage.requests().any(((_, kind)) => kind == "revert")
+    expect process.wait_for_exit(1m) == 1
+    expect Stage.heard() == soundcheck_mix()
+  })
+}
+
+test "a desk has 5s to answer, unless it's given longer" with scenarios {
+  (delay, option, exit_code): (Duration, Str, Int) =
+    each((4900ms, "", 0), (5100ms, "", 1), (5100ms, "--timeout 6s", 0))
+
+  with_show(() => {
+    Stage.slow_down(:broadcast, delay)
+    expect run_command("{arguments} {option}").exit_code == exit_code
+  })
+}
+
+test "each desk has its own bridge, which is asked to exit at the end" with scenarios {
+  with_show(() => {
+    expect run_command("show.json --foh a --monitor b --broadcast c").exit_code == 0
+    expect Exec.calls == [["a", "foh"], ["b", "monitor"], ["c", "broadcast"]]
+    expect Exec.start_settings.all(start => start.error is :inherit)
+    for desk in Desk.all {
+      kinds = Stage.requests().filter(((asked, _)) => asked == desk).map(((_, kind)) => kind)
+      expect kinds == ["read", "recall", "exit"]
     }
   })
 }

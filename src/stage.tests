@@ -12,9 +12,23 @@ pub type Mishap = reject | crash | hang | babble | land_late
 // What can be heard. A gain is named for its preamp, and a control as in "foh fader".
 pub type Mix = Map<Text, Text>
 
-pub type Rig { mix: Mix, plan: List<(Desk, Text, Mishap)> = [], log: List<(Desk, Text)> = [] }
+pub type Rig {
+  mix: Mix,
+  plan: List<(Desk, Text, Mishap)> = [],
+  log: List<(Desk, Text)> = [],
+  delays: Map<Desk, Duration> = Map(),
+}
 
-pub shared port Stage = Rig { heard, requests, plan_mishap, take_request, state_of, apply }
+pub shared port Stage = Rig {
+  heard,
+  requests,
+  plan_mishap,
+  slow_down,
+  delay_of,
+  take_request,
+  state_of,
+  apply,
+}
 
 pub data Message {
   kind: Text,
@@ -44,6 +58,10 @@ fn Rig.requests(self) -> List<(Desk, Text)> { @log }
 fn Rig.plan_mishap(edit self, desk: Desk, kind: Str, mishap: Mishap) {
   @plan.push((desk, kind, mishap))
 }
+
+// The desk takes this long to apply a recall.
+fn Rig.slow_down(edit self, desk: Desk, delay: Duration) { @delays[desk] = delay }
+fn Rig.delay_of(self, desk: Desk) -> Duration { @delays.get(desk) else 0s }
 
 fn Rig.take_request(edit self, desk: Desk, kind: Str) -> Mishap? {
   @log.push((desk, kind))
@@ -79,6 +97,7 @@ pub fn bridge() -> u8 {
       if tasks.sleep(if mishap is :hang { 1h } else { 6s }) is not :woke { return 1 }
     }
 
+    if message.kind == "recall" and tasks.sleep(Stage.delay_of(desk)) is not :woke { return 1 }
     Stage.apply(desk, message)
     reply: Text = match (mishap, message.kind) {
       (some(:crash), _) => return 9
@@ -92,5 +111,6 @@ pub fn bridge() -> u8 {
     io.write_stdout(reply + "\n") catch _ { return 1 }
   }
 
+  _ = Stage.take_request(desk, "exit")
   0
 }
