@@ -1,20 +1,11 @@
 // Reaches each desk through its bridge, which is a child process.
 import children { Children }
 import exec
-import streams { LineReader }
-import system
 import tasks
 import ./desk { Desk, Fault, PerDesk, Settings }
+import ./exchange { Exchange }
 import ./protocol { Answer, Request }
 import ./recall { Desks }
-
-// A state may be of any size. But once the desks have changed, a bridge that writes without end
-// mustn't use up our memory before they're reverted.
-const max_confirmation_bytes = 1 << 20
-
-// A request's closing brace and line break. No bridge can answer before it has these, so they're
-// held back until all that it wrote earlier has been dropped.
-const ending_bytes = 2
 
 // Lets a bridge that had filled its pipe write again, so that it isn't taken to be quiet.
 const quiet_time = 5ms
@@ -25,16 +16,6 @@ pub type Bridges {
   running: Children<Desk>,
   exchanges: Map<Desk, Exchange>,  // The latest with each desk.
 }
-
-type Exchange { request: Request, progress: Progress }
-
-type Progress =
-  | unsent
-  | sending(rest: List<u8>)  // More can go as soon as the bridge is seen to be quiet.
-  | blocked(rest: List<u8>)  // The bridge has yet to take what it was sent.
-  | awaited(LineReader)
-  | dying(Fault)  // It misbehaved, and has to be gone before it's replaced.
-  | done(Answer)
 
 // `timeout` is how long a bridge has for each answer. A bridge starts when it's first needed.
 pub fn Bridges.new(take commands: PerDesk<Command>, timeout: Duration) -> Bridges {
@@ -79,7 +60,7 @@ pub fn Bridges.close(edit self) {
 }
 
 fn Bridges.queue(edit self, desk: Desk, take request: Request) {
-  @exchanges[desk] = Exchange { request, progress: :unsent }
+  @exchanges[desk] = Exchange.new(request)
 }
 
 // Runs all the exchanges to their end, and returns this desk's answer, or none if it's canceled.
@@ -111,8 +92,8 @@ fn Bridges.handle_events(edit self) -> List<Desk> {
         writers.push_unique(desk)
         @receive(desk, bytes)
       }
-      :writable(desk) => @unblock(desk)
-      :exited(desk, run) => @note_exit(desk, run.status)
+      :writable(desk) => @exchange(desk).unblock()
+      :exited(desk, run) => @exchange(desk).note_exit(run.status)
       :error(_, _) => {}
     }
   }
@@ -123,41 +104,22 @@ fn Bridges.handle_events(edit self) -> List<Desk> {
 fn Bridges.begin_if_unsent(edit self, desk: Desk) {
   edit exchange = @exchanges.get(desk) else return
   if exchange.progress is not :unsent { return }
-  line = exchange.request.line()
   if @running.has(desk) {
-    exchange.progress = :sending(line.into_bytes())
+    exchange.begin_in_pieces()
     @send_more(desk)
   } else {
-    // A new bridge has no earlier answer, so none of its output is dropped.
     _ = @running.add(desk, start(@commands.at(desk)))
-    _ = @running.send(desk, line)
-    exchange.progress = awaiting(exchange.request)
+    _ = @running.send(desk, exchange.begin_whole())
   }
 
   @running.set_time_limit(desk, @timeout)
 }
 
-// Sends all of a request but its ending, or if that's all that is left, the ending.
+// A bridge that no longer takes input goes on to exit or time out, which is then its answer.
 fn Bridges.send_more(edit self, desk: Desk) {
   edit exchange = @exchanges.get(desk) else panic("only a request is sent")
-  :sending(rest) = exchange.progress else return
-  (body, ending) = (rest[..max(rest.size - ending_bytes, 0)], rest.last_items(ending_bytes))
-  exchange.progress = match @running.send(desk, if body.is_empty() { ending } else { body }) {
-    :queued => if body.is_empty() { awaiting(exchange.request) } else { :sending(copy ending) }
-
-    // A bridge that no longer takes input goes on to exit or time out, which is then its answer.
-    :full | :closed => :blocked(rest)
-  }
-}
-
-fn Bridges.unblock(edit self, desk: Desk) {
-  edit exchange = @exchanges.get(desk) else panic("a bridge only starts for a request")
-  if exchange.progress is :blocked(rest) { exchange.progress = :sending(rest) }
-}
-
-fn awaiting(request: Request) -> Progress {
-  max_bytes = if request is :read { system.no_limit } else { max_confirmation_bytes }
-  :awaited(LineReader.new_fail_fast(max_bytes))
+  sent = @running.send(desk, exchange.next_piece() else return)
+  exchange.note_piece(was_taken: sent is :queued)
 }
 
 fn start(command: Command) -> exec.StartResult {
@@ -173,54 +135,15 @@ fn start(command: Command) -> exec.StartResult {
   exec.start(command, options)
 }
 
-// Output that nobody is waiting for is dropped.
 fn Bridges.receive(edit self, desk: Desk, take bytes: List<u8>) {
-  edit exchange = @exchanges.get(desk) else panic("a bridge only starts for a request")
-  answer = match edit exchange.progress {
-    :awaited(lines) => next_answer(exchange.request, edit lines, edit bytes) else return
-    :unsent | :sending(_) | :blocked(_) | :dying(_) | :done(_) => return
-  }
-
-  if answer is :failed(:garbled(problem)) {
-    exchange.progress = :dying(:garbled(problem))
+  if not @exchange(desk).receive(bytes) { return }
+  if @exchange(desk).progress is :dying(_) {
     @running.stop(desk)
   } else {
-    exchange.progress = :done(answer)
     @running.set_time_limit(desk, forever)
   }
 }
 
-fn next_answer(request: Request, edit lines: LineReader, edit bytes: List<u8>) -> Answer? {
-  has_line = lines.next_from_buffer(edit bytes, false) catch _ {
-    return :failed(:garbled("the line is too long"))
-  }
-
-  if has_line { request.answer_in(lines.line()) } else { none }
-}
-
-fn Bridges.note_exit(edit self, desk: Desk, status: exec.ExitStatus) {
-  edit exchange = @exchanges.get(desk) else panic("a bridge only starts for a request")
-  fault: Fault = match exchange.progress {
-    :dying(cause) => copy cause
-    :done(:failed(_)) => return                           // The first fault is the one to report.
-    :done(_) if exchange.request is :revert(_) => return  // The desk is restored all the same.
-
-    // A crash fails a read or a recall even after its answer, while other desks are still at work.
-    :unsent | :sending(_) | :blocked(_) | :awaited(_) | :done(_) => fault_for(status)
-  }
-
-  exchange.progress = :done(:failed(fault))
-}
-
-fn fault_for(status: exec.ExitStatus) -> Fault {
-  match status {
-    :exited(code) => :exited(code)
-    :killed(signal) => :killed(signal)
-    :timed_out => :timed_out
-    :not_runnable => :unreachable("it isn't a program")
-    :needs_terminal => :unreachable("it needs a terminal")
-    :failed(cause) => :unreachable("{cause}")
-    :too_large => panic("a bridge's output has no limit")
-    :canceled => panic("only a dying bridge is stopped")
-  }
+fn Bridges.exchange(self, desk: Desk) -> edit Exchange {
+  @exchanges.get(desk) else panic("a bridge only starts for a request")
 }

@@ -1,4 +1,5 @@
 import exec { FakeExec, FakeStreams, Script, ScriptStep, Scripts }
+import ./desk { Fault }
 
 with Exec, Scripts = FakeExec.new(), Net = FakeStreams.new()
 
@@ -203,10 +204,4 @@ test "a bridge is asked to exit, so closing needn't take the timeout" {
   began = Clock.monotonic()
   with_bridges((edit bridges) => { expect bridges.ask(:foh, :recall(Settings {})) == :confirmed })
   expect 1s <= Clock.monotonic() - began < 2s
-}
-
-test "each way that a bridge ends has its own fault" {
-  expect fault_for(:killed(11)) == :killed(11)
-  expect fault_for(:needs_terminal) == :unreachable("it needs a terminal")
-  expect fault_for(:failed(:denied)) == :unreachable("{system.FsError.denied}")
 }
