@@ -30,6 +30,10 @@ pub Bridges is Desks {
   fn revert(edit self, desk: Desk, settings: Settings) { @queue(desk, :revert(settings)) }
 
   fn state(edit self, desk: Desk) -> Desks.state {
+    claim if result is :captured(state) {
+      @exchanges.get(desk)?.progress is some(:done(:captured(kept))) and identical(state, kept)
+    }
+
     match @answer(desk) else return :canceled {
       :captured(settings) => :captured(settings)
       :failed(fault) => :failed(fault)
@@ -38,6 +42,8 @@ pub Bridges is Desks {
   }
 
   fn confirmation(edit self, desk: Desk) -> Desks.confirmation {
+    claim if result is :confirmed { @exchanges.get(desk)?.progress is some(:done(:confirmed)) }
+
     match @answer(desk) else return :canceled {
       :confirmed => :confirmed
       :failed(fault) => :failed(fault)
@@ -65,6 +71,16 @@ fn Bridges.queue(edit self, desk: Desk, take request: Request) {
 
 // Runs all the exchanges to their end, and returns this desk's answer, or none if it's canceled.
 fn Bridges.answer(edit self, desk: Desk) -> Answer? {
+  // No desk is still at work, so a recall can't overlap the reverts that may come next.
+  claim if result is not none {
+    every _, exchange in @exchanges { exchange.progress is :done(_) }
+  }
+
+  // The answer is that of this desk's latest request.
+  claim if result is some(given) {
+    @exchanges.get(desk)?.progress is some(:done(kept)) and identical(given, kept)
+  }
+
   for other in Desk.all { @begin_if_unsent(other) }
   _ = @handle_events()  // A start may have failed, and a wait reads nothing while events are left.
   while @exchanges.any((_, exchange) => exchange.progress is not :done(_)) {

@@ -14,6 +14,27 @@ const max_confirmation_bytes = 1 << 20
 const ending_bytes = 2
 
 pub type Exchange { request: Request, pub readonly progress: Progress }
+  claim every method { identical(@request, old @request) }
+
+  // The first fault is the one that's reported.
+  claim every method {
+    if (old @progress).fault() is some(first) { @progress.fault() == first }
+  }
+
+  // Nothing but the bridge's output can confirm a request or supply a state.
+  claim every method except [receive] {
+    if @progress.is_success() { identical(@progress, old @progress) }
+  }
+
+  // A bridge that misbehaves is gone before its exchange ends, so it can't outlive its replacement.
+  claim every method except [note_exit] {
+    if old @progress is :dying(_) { @progress is :dying(_) }
+  }
+
+  // A bridge that has answered before isn't listened to until the request's ending has been sent.
+  claim every method except [begin_whole, note_piece] {
+    if @progress is :awaited(_) { old @progress is :awaited(_) }
+  }
 
 pub type Progress =
   | unsent
@@ -22,6 +43,12 @@ pub type Progress =
   | awaited(LineReader)
   | dying(Fault)  // It misbehaved, and has to be gone before it's replaced.
   | done(Answer)
+
+pub spec fn Progress.is_success(self) -> Bool { self is :done(:captured(_) | :confirmed) }
+
+pub spec fn Progress.fault(self) -> Fault? {
+  if self is :dying(fault) | :done(:failed(fault)) { fault } else { none }
+}
 
 pub fn Exchange.new(take request: Request) -> Exchange { Exchange { request, progress: :unsent } }
 
@@ -42,12 +69,28 @@ pub fn Exchange.begin_whole(edit self) -> Text {
 
 // Returns all of the request but its ending, or if that's all that is left, the ending.
 pub fn Exchange.next_piece(self) -> [u8]? {
+  claim (result is not none) == (@progress is :sending(_))
+  claim if result is some(piece) and @progress is :sending(rest) {
+    rest.starts_with(piece) and piece.size == if rest.size <= 2 { rest.size } else { rest.size - 2 }
+  }
+
   :sending(rest) = @progress else return none
   if rest.size <= ending_bytes { rest } else { rest[..rest.size - ending_bytes] }
 }
 
 // Notes whether the bridge's input took what `next_piece` returned.
 pub fn Exchange.note_piece(edit self, was_taken: Bool) {
+  // No byte is skipped or repeated, and the answer is awaited just when the last has gone.
+  claim match (old @progress, (old self).next_piece()) {
+    (:sending(before), some(piece)) => match @progress {
+      :blocked(rest) => not was_taken and rest == before
+      :sending(rest) => was_taken and piece + rest == before
+      :awaited(_) => was_taken and piece == before
+      else => false
+    }
+    else => identical(self, old self)
+  }
+
   :sending(rest) = @progress else return
   @progress = if not was_taken {
     :blocked(rest)
@@ -69,6 +112,15 @@ fn awaiting(request: Request) -> Progress {
 
 // Returns true if this output completes the answer. Output that nobody is waiting for is dropped.
 pub fn Exchange.receive(edit self, take bytes: List<u8>) -> Bool {
+  claim if old @progress is not :awaited(_) { not result and identical(self, old self) }
+  claim if result and @progress.is_success() {
+    any Request.answer_in(request, _) returned answer {
+      identical(request, @request) and @progress is :done(kept) and identical(kept, answer)
+    }
+  }
+
+  claim if old @progress is :awaited(_) { result == (@progress is not :awaited(_)) }
+
   answer = match edit @progress {
     :awaited(lines) => next_answer(@request, edit lines, edit bytes) else return false
     :unsent | :sending(_) | :blocked(_) | :dying(_) | :done(_) => return false
@@ -87,6 +139,10 @@ fn next_answer(request: Request, edit lines: LineReader, edit bytes: List<u8>) -
 }
 
 pub fn Exchange.note_exit(edit self, status: exec.ExitStatus) {
+  // An exit always ends the exchange, and fails it unless its revert was already confirmed.
+  claim @progress is :done(_)
+  claim @progress.is_success() == (@request is :revert(_) and (old @progress).is_success())
+
   fault: Fault = match @progress {
     :dying(cause) => copy cause
     :done(:failed(_)) => return                   // The first fault is the one to report.

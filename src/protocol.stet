@@ -17,7 +17,19 @@ pub fn Request.line(self) -> Text { json.encode(self) + "\n" }
 
 pub fn Request.answer_in(self, line: [u8]) -> Answer {
   claim if result is :captured(_) { self is :read }
-  claim if result is :confirmed { self is not :read }
+
+  // A request is confirmed just by its own confirmation, and a state is kept as it was decoded.
+  claim (result is :confirmed) == match self {
+    :read => false
+    :recall(_) => json.decode_strict<Reply>(_, _, _) returned :recalled
+    :revert(_) => json.decode_strict<Reply>(_, _, _) returned :reverted
+  }
+
+  claim if result is :captured(state) {
+    any json.decode_strict<Reply>(source, _, _) returned :state(decoded) {
+      source == line and identical(state, decoded)
+    }
+  }
 
   // Strict, since a field that was skipped in a state would be missing from its revert.
   reply = json.decode_strict<Reply>(line) catch e { return :failed(:garbled("{e}")) }
