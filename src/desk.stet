@@ -18,6 +18,13 @@ pub fn PerDesk.at(self, desk: Desk) -> read T {
   }
 }
 
+// The other claims name a desk's value by `at`, so they'd all share a mix-up in it.
+pub proof fn each_desk_has_its_own_settings(all: PerDesk<Settings>) {
+  claim identical(all.at(:foh), all.foh)
+  claim identical(all.at(:monitor), all.monitor)
+  claim identical(all.at(:broadcast), all.broadcast)
+}
+
 // Values stay as the text that they came in, so that nothing is rounded on its way to a desk.
 pub data Settings {
   gains: Map<Text, json.Number> = Map(),      // by shared preamp

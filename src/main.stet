@@ -2,6 +2,7 @@
 must only panic explicitly
 
 import cli
+import exec
 import io
 import sockets
 import system
@@ -39,6 +40,18 @@ fn bridge_commands(options: Options) -> PerDesk<Command> {
 }
 
 fn main() -> u8 {
+  // The one recall is of the snapshot that was accepted, and no bridge starts outside it.
+  claim recall.run.calls.size <= 1
+  claim before recall.run(show) {
+    any snapshot.parse(_) returned parsed { identical(show, parsed) }
+  }
+
+  claim never uses exec.start except [recall.run]
+
+  // The exit code is the one for how the recall ended.
+  claim every recall.run(_) returned outcome { result == report.exit_code(outcome) }
+  claim recall.run called or result == 2 or cli.read<Options> failed
+
   options = cli.read<Options>("recall") catch e { return cli.report(e) }
   source = io.read(options.snapshot.path()) catch e { return io.report(2, "recall: {e}") }
   show = snapshot.parse(source) catch e {

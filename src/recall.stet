@@ -16,6 +16,8 @@ pub port Desks {
 pub type Faults = PerDesk<Fault?>
 
 pub fn is_clear(faults: Faults) -> Bool {
+  claim result == every desk: Desk { faults.at(desk) is none }
+
   faults.foh is none and faults.monitor is none and faults.broadcast is none
 }
 
@@ -70,6 +72,37 @@ pub fn run(snapshot: Snapshot) -> Outcome {
     :reverted(_, _) => every desk: Desk { Desks.revert(desk) called }
   }
 
+  // Every desk has answered its recall or failed before any is reverted.
+  claim before Desks.revert(_, _) {
+    after Desks.recall(desk, _) returned _ { Desks.confirmation(desk) returned _ }
+  }
+
+  // It only gives up for a reason, so desks that are all healthy are recalled.
+  claim if result is :not_captured(faults) | :reverted(faults, _) { not is_clear(faults) }
+
+  // A failed capture names just the desks that failed, each with its own fault.
+  claim if result is :not_captured(faults) {
+    every desk: Desk {
+      any Desks.state(asked) returned answer {
+        asked == desk and explains_capture(faults.at(desk), answer, snapshot.part_for(desk))
+      }
+    }
+  }
+
+  // So does a failed recall, by each desk's first answer, and its revert, by each desk's last.
+  claim if result is :reverted(faults, _) {
+    Desks.confirmation.calls.size >= 3 and every desk: Desk {
+      first = Desks.confirmation.calls[Int(desk)]
+      first.args.desk == desk and first.result is some(answer) and explains(faults.at(desk), answer)
+    }
+  }
+
+  claim if result is :reverted(_, faults) {
+    every desk: Desk {
+      last Desks.confirmation(desk) returned answer and explains(faults.at(desk), answer)
+    }
+  }
+
   captured = capture(snapshot) catch Uncaptured(e) { return :not_captured(e.faults) }
   started = start(snapshot, captured)
   faults = confirmations()
@@ -78,6 +111,26 @@ pub fn run(snapshot: Snapshot) -> Outcome {
     :recalled
   } else {
     :reverted(recall: faults, revert: started.revert())
+  }
+}
+
+spec fn explains_capture(fault: Fault?, answer: Desks.state, part: Settings) -> Bool {
+  match answer {
+    :captured(state) => if state.covers(part) {
+      fault is none
+    } else {
+      fault is some(:unreported(_))
+    }
+    :failed(given) => fault == given
+    :timed_out | :canceled | :malformed => fault is some(:timed_out)
+  }
+}
+
+spec fn explains(fault: Fault?, answer: Desks.confirmation) -> Bool {
+  match answer {
+    :confirmed => fault is none
+    :failed(given) => fault == given
+    :timed_out | :canceled | :malformed => fault is some(:timed_out)
   }
 }
 

@@ -7,6 +7,7 @@ pub fn exit_code(outcome: Outcome) -> u8 {
   claim (result == 0) == (outcome is :recalled)
   claim (result == 3)
     == (outcome is :reverted(_, faults) and any desk: Desk { faults.at(desk) is not none })
+  claim result is 0 | 1 | 3
 
   match outcome {
     :recalled => 0

@@ -26,6 +26,14 @@ pub fn parse(source: [u8]) -> Snapshot {
     every preamp, owner in result.owners { result.desks.at(owner).gains.has(preamp) }
   }
 
+  // A snapshot is accepted, unchanged, just if it decodes and its gains and owners match up.
+  claim json.decode_strict<Snapshot> called
+  claim if succeeds { json.decode_strict<Snapshot> returned _ }
+  claim every json.decode_strict<Snapshot>(decoded_source, _, _) returned decoded {
+    decoded_source == source
+      and if is_consistent(decoded) { succeeds and identical(result, decoded) } else { fails }
+  }
+
   // Strict, so that a misspelled field or a preamp with two owners isn't passed over.
   snapshot = json.decode_strict<Snapshot>(source) catch e { fail Invalid.malformed(e) }
   for preamp, owner in snapshot.owners {
@@ -39,6 +47,13 @@ pub fn parse(source: [u8]) -> Snapshot {
   }
 
   snapshot
+}
+
+spec fn is_consistent(snapshot: Snapshot) -> Bool {
+  (every preamp, owner in snapshot.owners { snapshot.desks.at(owner).gains.has(preamp) })
+    and every desk: Desk {
+      every preamp, _ in snapshot.desks.at(desk).gains { snapshot.owners.has(preamp) }
+    }
 }
 
 // Returns the desk's section, without the gains of preamps that it doesn't own.
