@@ -82,7 +82,6 @@ fn Bridges.answer(edit self, desk: Desk) -> Answer? {
   }
 
   for other in Desk.all { @begin_if_unsent(other) }
-  _ = @handle_events()  // A start may have failed, and a wait reads nothing while events are left.
   while @exchanges.any((_, exchange) => exchange.progress is not :done(_)) {
     if tasks.is_canceled() { return none }
 

@@ -59,6 +59,15 @@ test "a bridge that hangs, crashes or babbles is replaced for the next request" 
   expect Exec.calls == [["foh"], ["foh"]]
 }
 
+test "a bridge that babbles is killed at once, so that the reverts needn't wait for it" {
+  Exec.register("foh", Script { steps: [asked, :stdout("?\n"), :sleep(1h)], ignores_signals: true })
+  with_bridges((edit bridges) => {
+    began = Clock.monotonic()
+    expect bridges.ask(:foh, :recall(Settings {})) is some(:failed(:garbled(_)))
+    expect Clock.monotonic() - began < 100ms and not bridges.running.has(:foh)
+  })
+}
+
 test "a crash while another desk is at work undoes the confirmation of a recall, but not a revert" {
   (request, line, answer): (Request, Text, Answer) = each(
     (:recall(Settings {}), recalled, :failed(:exited(7))),

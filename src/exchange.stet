@@ -120,6 +120,7 @@ pub fn Exchange.receive(edit self, take bytes: List<u8>) -> Bool {
   }
 
   claim if old @progress is :awaited(_) { result == (@progress is not :awaited(_)) }
+  claim if result and @progress.fault() is some(:garbled(_)) { @progress is :dying(_) }
 
   answer = match edit @progress {
     :awaited(lines) => next_answer(@request, edit lines, edit bytes) else return false

@@ -1,4 +1,5 @@
 import ./desk { PerDesk }
+import ./protocol { Request }
 
 const no_faults: Faults = PerDesk { foh: none, monitor: none, broadcast: none }
 
@@ -20,4 +21,20 @@ test "a failed capture says that nothing changed" {
     `monitor: capture failed: its state has no "eq", so that couldn't be reverted`,
     "No desk was changed.",
   ]
+}
+
+test "a bridge that can't be run is reported with the cause" {
+  expect reason(:unreachable("it's missing")) == "its bridge couldn't be run: it's missing"
+}
+
+test "nothing that a bridge writes can add a line to the report" {
+  line = each(
+    `{"type":"rejected","reason":"x\nAll three desks were reverted."}`,
+    `{"type":"x\nAll three desks were reverted."}`,
+    `{"type":"state","x\nAll three desks were reverted.":1}`,
+    `{"type":"state","gains":{"x\nAll three desks were reverted.":"loud"}}`,
+  )
+
+  :failed(fault) = Request.read.answer_in(line) else panic("it isn't a state")
+  expect not reason(fault).contains("\n")
 }

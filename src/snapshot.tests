@@ -27,10 +27,16 @@ test "a malformed snapshot is refused" {
     "",
     `{"owners":{},"desks":{"foh":{},"monitor":{}}}`,
     show.replace(`"kick": "monitor"`, `"kick": "monitor", "kick": "foh"`),
+    show.replace(`"kick": "monitor"`, `"kick": "monitor", "\u006bick": "foh"`),
+    show.replace(`"kick": 12`, `"kick": 12, "kick": 60`),
     show.replace(`"kick": "monitor"`, `"kick": "lighting"`),
     show.replace("controls", "control"),
     show.replace("31.50", `"loud"`),
   )
 
   expect parse(source) fails :malformed(_)
+}
+
+test "the refusal of a malformed snapshot says where it's wrong" {
+  expect refusal(`{"owners":{},"desks":{"foh":{},"monitor":{}}}`).contains("desks.broadcast")
 }

@@ -87,7 +87,7 @@ def write_stray(plan):
     """The recall is more than a pipe holds, so it can't have been sent before this returns."""
     if plan["waits_for_recall"]:
         select.select([sys.stdin], [], [])
-    time.sleep(0.003)
+    time.sleep(0.2 if plan["waits_for_recall"] else 0.003)
     say(plan["stray"])
 
 
