@@ -31,7 +31,8 @@
   to judge.
 - The reverts go out once every desk has answered its recall or failed, so no recall overlaps them.
 - A bridge that exits after confirming a recall, while another desk is still at work, fails it.
-- A revert that isn't confirmed is sent once more, to that desk alone.
+- A revert that isn't confirmed is sent once more, to that desk alone. If it's confirmed then,
+  the report doesn't mention the first try.
 - A bridge is killed along with every process that it started. At the end it has one timeout to exit.
 - An answer to a recall or a revert that's over 1 MiB, with its line break, is a bad answer. A
   state may be of any size.

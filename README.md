@@ -26,7 +26,7 @@ every desk is sent the state that it had before, and the report says which desk 
 | 1 | The recall failed. Either no desk was changed, or all three confirmed their reverts. |
 | 2 | The command line or the snapshot is wrong, or can't be read. No bridge was started. |
 | 3 | The recall failed and a desk didn't confirm its revert, so check that desk by hand. |
-| Any other | The tool itself crashed or was killed, so check every desk by hand. |
+| Any other | The tool itself crashed or was killed. If it was recalling, check every desk by hand. |
 
 A recall's exit code is the same even if its report can't be written.
 
@@ -52,25 +52,59 @@ writes one line in answer, and exits when its input ends. Anything else goes to 
 | `{"type":"revert","gains":{…},"controls":{…}}` | `{"type":"reverted"}`, once the desk has applied it |
 | Any of those | `{"type":"rejected","reason":"…"}` |
 
-A bridge that crashes, times out or writes anything else is killed, and a new one is started for the
+A bridge that crashes, times out or answers anything else is killed, and a new one is started for the
 revert. So a bridge's first request may be a revert.
 
 ## What's proved
 
-These hold of the requests that the recall logic makes, whatever answers it gets:
+**The snapshot.** One that decodes is accepted, unchanged, just if each preamp's owner has a gain for
+it and each gain has an owner. Decoding the JSON is only tested.
+
+**The recall.** These hold of the requests that the recall logic makes, whatever answers it gets:
 
 - A desk is sent only its own section's controls, and its own section's gains for the preamps that it
-  owns. No two desks are recalled with a gain for the same preamp, and a snapshot is only accepted if
-  each preamp's owner has a gain for it.
+  owns. No two desks are recalled with a gain for the same preamp.
 - No recall is sent until all three states are captured, and it sets nothing that its desk's state
   lacks.
-- Either all three desks confirm, or no recall is sent, or all three are sent a revert.
-- A revert holds exactly what was read from that desk before any recall, and no recall follows it.
-- A desk counts as recalled or restored only if a confirmation came after that request. The exit code
-  that's chosen is 0 just for a confirmed recall, and 3 just for a revert that wasn't confirmed.
+- Either all three desks confirm, or no recall is sent, or all three are sent a revert. It only gives
+  up if a desk failed, or didn't report something that it would set.
+- A revert holds exactly what was read from that desk before any recall. Every recall has been
+  answered or has failed by then, and none follows.
+- A desk counts as recalled or restored only if a confirmation came after that request.
+- The outcome blames just the desks that failed, each with its own fault. For a revert, that's how
+  its last try ended.
 
-The rest is only tested: that valid snapshots are accepted and healthy desks are recalled, reading
-and writing JSON, running the bridges and matching their answers to requests, timeouts, signals, the
-report's words and the command that joins these up. The tests use simulated desks, and the demo
-bridge with 100,000 controls a desk.
+That the requests then reach the right bridges, with the same values, is only tested.
+
+**A bridge's answer.** These hold of each request, whatever its bridge writes and however it ends:
+
+- Only a line that decodes as that request's own confirmation confirms it, and a state is kept as it
+  was decoded.
+- Output is dropped while the request is being sent in pieces, and after its answer.
+- The first fault is kept. An exit fails the request, unless it's a revert that was already confirmed.
+- After a bad answer, the request doesn't end until the bridge has exited.
+
+Splitting output into lines, passing each event to the right desk's request, and emptying the pipe
+before a request's last bytes go are only tested. An answer doesn't name its request, so a stray line
+that's written just after those bytes is taken as the answer.
+
+**The exit code.** The command makes at most one recall, of the snapshot that was accepted. If it
+returns, its code is 0 just if that recall was confirmed, 3 just if a revert wasn't, and otherwise 1.
+Only a recall starts a bridge.
+
+The proofs stop there. They don't say that a run finishes, or that it can't crash or run out of
+memory. One rule is checked at run time: the limits in package.stet refuse any file but the snapshot,
+and any program but the three bridges.
+
+## What's only tested
+
+Besides what's named above, that's timeouts, killing a bridge and its helpers, the second try of a
+revert, the limit on an answer's size, signals, the report's words and output that can't be written.
+
+- The tests in src/ run the whole command against simulated desks on one stage box, with planned
+  mishaps and with generated faults in its processes and pipes.
+- test/run.sh runs the built tool against the demo bridge, with up to 100,000 controls a desk.
+- test/real_bridges.py runs it against bridges that write stray lines, leave helpers running and
+  signal it.
+
 No real desk has been tried, and a bridge's confirmation is taken on trust.
