@@ -38,8 +38,8 @@
   state may be of any size.
 - What a bridge writes between its answer and the next request is dropped. A request counts as sent
   with its last two bytes, which wait until the rest is written and the bridge is seen to be quiet.
-  That adds about 5 ms. A bridge that never stops writing times out. A new bridge has no earlier
-  answer, so its first line is always taken as one.
+  That adds about 5 ms. A bridge that never pauses for that long times out. A new bridge has no
+  earlier answer, so its first line is always taken as one.
 - Once the snapshot is read, Ctrl-C, SIGTERM, SIGHUP and SIGQUIT are ignored until the run ends.
 - Success is reported on standard output, and a failure on standard error. If standard output can't
   be written, the success goes to standard error too. A lost report never changes the exit code.

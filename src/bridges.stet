@@ -82,15 +82,19 @@ fn Bridges.answer(edit self, desk: Desk) -> Answer? {
   }
 
   for other in Desk.all { @begin_if_unsent(other) }
+  began = Clock.monotonic()
+  var heard_at = Map<Desk, MonotonicTime>()
   while @exchanges.any((_, exchange) => exchange.progress is not :done(_)) {
     if tasks.is_canceled() { return none }
 
-    // A bridge is quiet if a wait, however it ends, reads nothing from it.
+    // Another bridge may end this wait early, but it still reads what each has written.
     ready = Desk.all.filter(other => @exchanges.get(other)?.progress is some(:sending(_)))
     tasks.limit_waits(if ready.is_empty() { forever } else { quiet_time }, () => @running.wait())
     writers = @handle_events()
+    now = Clock.monotonic()
+    for writer in writers { heard_at[writer] = now }
     for other in ready {
-      if not writers.has(other) { @send_more(other) }
+      if now - (heard_at.get(other) else began) >= quiet_time { @send_more(other) }
     }
   }
 

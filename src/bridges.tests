@@ -1,4 +1,5 @@
 import exec { FakeExec, FakeStreams, Script, ScriptStep, Scripts }
+import sim
 import ./desk { Fault }
 
 with Exec, Scripts = FakeExec.new(), Net = FakeStreams.new()
@@ -191,6 +192,20 @@ test "a bridge that never stops writing times out, and holds up no other" {
     bridges.queue(:monitor, :recall(Settings {}))
     expect bridges.ask(:foh, :recall(Settings {})) == :failed(:timed_out)
     expect bridges.answer(:monitor) == :confirmed
+  })
+}
+
+test "a bridge isn't taken to be quiet just because another's output came first" {
+  sim.set_max_delay(0ms)  // The two take turns to write, a millisecond apart.
+  chatter = List.filled(3000, 0).flat_map(_ => [ScriptStep.sleep(2ms), :stdout(recalled)])
+  Exec.register("foh", Script { steps: [asked, :stdout(state)] + chatter })
+  Exec.register("monitor", Script { steps: [asked, :stdout(state), :sleep(1ms)] + chatter })
+  with_bridges((edit bridges) => {
+    bridges.queue(:monitor, :read)
+    expect bridges.ask(:foh, :read) == :captured(Settings {})
+    bridges.queue(:monitor, :recall(Settings {}))
+    expect bridges.ask(:foh, :recall(Settings {})) == :failed(:timed_out)
+    expect bridges.answer(:monitor) == :failed(:timed_out)
   })
 }
 
