@@ -40,20 +40,25 @@ pub fn parse(source: [u8]) -> Snapshot {
     if not snapshot.desks.at(owner).gains.has(preamp) { fail Invalid.no_gain(preamp, owner) }
   }
 
-  for desk in Desk.all {
+  for at, desk in Desk.all {
+    invariant every done in Desk.all[..at] { has_owners(snapshot, done) }
+
     for preamp, _ in snapshot.desks.at(desk).gains {
       if not snapshot.owners.has(preamp) { fail Invalid.no_owner(preamp, desk) }
     }
   }
 
+  prove has_owners(snapshot, :foh), has_owners(snapshot, :monitor), has_owners(snapshot, :broadcast)
   snapshot
 }
 
 spec fn is_consistent(snapshot: Snapshot) -> Bool {
   (every preamp, owner in snapshot.owners { snapshot.desks.at(owner).gains.has(preamp) })
-    and every desk: Desk {
-      every preamp, _ in snapshot.desks.at(desk).gains { snapshot.owners.has(preamp) }
-    }
+    and every desk: Desk { has_owners(snapshot, desk) }
+}
+
+spec fn has_owners(snapshot: Snapshot, desk: Desk) -> Bool {
+  every preamp, _ in snapshot.desks.at(desk).gains { snapshot.owners.has(preamp) }
 }
 
 // Returns the desk's section, without the gains of preamps that it doesn't own.
