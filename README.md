@@ -88,9 +88,9 @@ Splitting output into lines, passing each event to the right desk's request, and
 before a request's last bytes go are only tested. An answer doesn't name its request, so a stray line
 that's written just after those bytes is taken as the answer.
 
-**The exit code.** The command makes at most one recall, of the snapshot that was accepted. If it
-returns, its code is 0 just if that recall was confirmed, 3 just if a revert wasn't, and otherwise 1.
-Only a recall starts a bridge.
+**The exit code.** The command makes at most one recall, of the snapshot that was accepted. After
+it, the code that's chosen is 0 just if the recall was confirmed, 3 just if a revert wasn't, and
+otherwise 1. Only a recall starts a bridge.
 
 The proofs stop there. They don't say that a run finishes, or that it can't crash or run out of
 memory. One rule is checked at run time: the limits in package.stet refuse any file but the snapshot,

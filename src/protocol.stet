@@ -21,8 +21,8 @@ pub fn Request.answer_in(self, line: [u8]) -> Answer {
   // A request is confirmed just by its own confirmation, and a state is kept as it was decoded.
   claim (result is :confirmed) == match self {
     :read => false
-    :recall(_) => json.decode_strict<Reply>(_, _, _) returned :recalled
-    :revert(_) => json.decode_strict<Reply>(_, _, _) returned :reverted
+    :recall(_) => json.decode_strict<Reply>(line, _, _) returned :recalled
+    :revert(_) => json.decode_strict<Reply>(line, _, _) returned :reverted
   }
 
   claim if result is :captured(state) {
