@@ -50,7 +50,7 @@ def recall(plan):
     if plan.get("starts_helper"):
         start_helper()
     for name in plan.get("signals", []):
-        os.killpg(os.getsid(0), signal.Signals[name])  # The tool leads the session.
+        os.killpg(int(os.environ["TOOL"]), signal.Signals[name])
     match plan.get("recall", RECALLED):
         case "crash":
             sys.exit(70)
@@ -96,12 +96,14 @@ def expect(plan, exit_code, stdout, stderr, timeout="60s"):
     with open("show.json", "w") as file:
         json.dump({"owners": {}, "desks": {"foh": foh, "monitor": {}, "broadcast": {}}}, file)
     options = [f"--{desk}={os.path.abspath(__file__)}" for desk in DESKS]
+    command = [os.environ["PROGRAM"], "show.json", f"--timeout={timeout}", *options]
     ran = subprocess.run(
-        [os.environ["PROGRAM"], "show.json", f"--timeout={timeout}", *options],
+        ["sh", "-c", 'TOOL=$$ exec "$@"', "sh", *command],
         env={**os.environ, "FOH": json.dumps(plan)},
         capture_output=True,
         text=True,
-        start_new_session=True,
+        process_group=0,  # As a shell's job is. Ctrl-Z can't suspend a session's leader.
+        timeout=90,
     )
     report = "".join(line for line in ran.stderr.splitlines(True) if not line.startswith(NOTICE))
     assert (ran.returncode, ran.stdout, report) == (exit_code, stdout, stderr), (plan, ran)
@@ -131,7 +133,7 @@ def test_a_helper_is_gone_at_the_end():
 
 
 def test_a_terminals_signals_stop_neither_the_tool_nor_a_bridge():
-    signals = ["SIGINT", "SIGQUIT", "SIGHUP", "SIGTERM"]
+    signals = ["SIGINT", "SIGQUIT", "SIGHUP", "SIGTERM", "SIGTSTP"]
     expect({"signals": signals}, 0, CONFIRMED, "")
     expect({"signals": signals, "recall": REJECTED}, 1, "", REFUSAL + REVERTED)
 
