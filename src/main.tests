@@ -221,7 +221,7 @@ test "a signal can't leave the desks half recalled" with scenarios {
   with_show(() => {
     Stage.plan_mishap(:monitor, "recall", :hang)
     process = start_command(arguments)
-    signal: unix.SignalKind = each(:int, :term, :hup, :quit)
+    signal = each(unix.SignalKind.all.filter(kind => kind.can_be_received))
     for _ in 0..2 {
       wait(1s)
       process.signal(signal)

@@ -49,8 +49,8 @@ def bridge(desk):
 def recall(plan):
     if plan.get("starts_helper"):
         start_helper()
-    for name in plan.get("signals", []):
-        os.killpg(int(os.environ["TOOL"]), signal.Signals[name])
+    for number in plan.get("signals", []):
+        os.killpg(int(os.environ["TOOL"]), number)
     match plan.get("recall", RECALLED):
         case "crash":
             sys.exit(70)
@@ -132,10 +132,14 @@ def test_a_helper_is_gone_at_the_end():
     assert not is_helper_alive()
 
 
-def test_a_terminals_signals_stop_neither_the_tool_nor_a_bridge():
-    signals = ["SIGINT", "SIGQUIT", "SIGHUP", "SIGTERM", "SIGTSTP"]
+def test_signals_stop_neither_the_tool_nor_a_bridge():
+    uncatchable = "KILL STOP TTIN TTOU ABRT TRAP ILL BUS FPE SEGV SYS STKFLT".split()
+    signals = sorted(signal.valid_signals() - {signal.Signals[f"SIG{n}"] for n in uncatchable})
+    signals.sort(key=lambda number: number == signal.SIGTSTP)  # Last, or SIGCONT would undo it.
     expect({"signals": signals}, 0, CONFIRMED, "")
     expect({"signals": signals, "recall": REJECTED}, 1, "", REFUSAL + REVERTED)
+    crash = "foh: recall failed: its bridge exited with code 70\n"
+    expect({"signals": signals, "recall": "crash"}, 1, "", crash + REVERTED)
 
 
 if len(sys.argv) > 1:
@@ -144,4 +148,4 @@ else:
     test_stray_lines_are_dropped()
     test_a_helper_is_gone_before_any_revert()
     test_a_helper_is_gone_at_the_end()
-    test_a_terminals_signals_stop_neither_the_tool_nor_a_bridge()
+    test_signals_stop_neither_the_tool_nor_a_bridge()
