@@ -40,6 +40,7 @@
   with its last two bytes, which wait until the rest is written and the bridge is seen to be quiet.
   That adds about 5 ms. A bridge that never pauses for that long times out. A new bridge has no
   earlier answer, so its first line is always taken as one.
-- Once the snapshot is read, Ctrl-C, SIGTERM, SIGHUP and SIGQUIT are ignored until the run ends.
+- Once the snapshot is read, Ctrl-C, Ctrl-Z and every other signal that can be caught are ignored
+  until the run ends.
 - Success is reported on standard output, and a failure on standard error. If standard output can't
   be written, the success goes to standard error too. A lost report never changes the exit code.

@@ -30,8 +30,8 @@ every desk is sent the state that it had before, and the report says which desk 
 
 A recall's exit code is the same even if its report can't be written.
 
-Run one recall at a time. The captured states are only in memory, so nothing is reverted if the tool
-itself gets SIGKILL or loses power.
+Run one recall at a time. Ctrl-C and Ctrl-Z don't stop one. The captured states are only in memory,
+so nothing is reverted if the tool itself crashes, gets SIGKILL or loses power.
 
 ## A snapshot
 

@@ -6,6 +6,7 @@ import exec
 import io
 import sockets
 import system
+import unix
 import ./bridges { Bridges }
 import ./desk { PerDesk }
 import ./recall { Desks }
@@ -58,8 +59,10 @@ fn main() -> u8 {
     return io.report(2, "recall: invalid snapshot: {system.unquoted_line(e.message())}")
   }
 
-  // To stop halfway would leave the desks in disagreement, and the timeout bounds every wait.
-  sockets.ignore_signals([:int, :term, :hup, :quit], () => recall_and_report(show, options))
+  // To stop or pause halfway would leave the desks in disagreement, and the timeout bounds every
+  // wait. So signals go to a queue that nothing reads.
+  catchable = unix.SignalKind.all.filter(signal => signal.can_be_received)
+  sockets.receive_signals(catchable, _ => recall_and_report(show, options))
 }
 
 fn recall_and_report(show: snapshot.Snapshot, options: Options) -> u8 {
