@@ -37,6 +37,8 @@ def bridge(desk):
     for line in sys.stdin:
         kind = json.loads(line)["type"]
         if kind == "read":
+            if "stalls_tool" in plan:
+                stall_tool(plan["stalls_tool"])
             say(json.dumps({"type": "state", "controls": controls(plan.get("controls", 0))}))
             if "stray" in plan:
                 write_stray(plan)
@@ -58,6 +60,14 @@ def recall(plan):
             time.sleep(60)
         case line:
             say(line)
+
+
+def stall_tool(seconds):
+    """Keeps the tool from reading for a while, as a huge state or a busy machine does."""
+    tool = int(os.environ["TOOL"])
+    time.sleep(0.2)  # By now it's waiting for the answer.
+    os.kill(tool, signal.SIGSTOP)
+    subprocess.Popen(f"sleep {seconds}; kill -CONT {tool}", shell=True)
 
 
 def start_helper():
@@ -142,6 +152,11 @@ def test_signals_stop_neither_the_tool_nor_a_bridge():
     expect({"signals": signals, "recall": "crash"}, 1, "", crash + REVERTED)
 
 
+def test_a_bridge_isnt_blamed_for_the_tools_own_delay():
+    for count in [0, 100_000]:  # The second state is more than a pipe holds.
+        expect({"stalls_tool": 4, "controls": count}, 0, CONFIRMED, "", timeout="3s")
+
+
 if len(sys.argv) > 1:
     bridge(sys.argv[1])
 else:
@@ -149,3 +164,4 @@ else:
     test_a_helper_is_gone_before_any_revert()
     test_a_helper_is_gone_at_the_end()
     test_signals_stop_neither_the_tool_nor_a_bridge()
+    test_a_bridge_isnt_blamed_for_the_tools_own_delay()
