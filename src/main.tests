@@ -185,7 +185,7 @@ test "whatever befalls the processes and pipes, the exit code tells the truth" w
 test "a slow desk's recall can't land after the reverts" (slow: Desk, failing: Desk)
     with scenarios {
   with_show(() => {
-    Stage.slow_down(slow, 4s)
+    Stage.slow_down(slow, "recall", 4s)
     Stage.plan_mishap(failing, "recall", :reject)
     process = start_command(arguments)
     wait(3900ms)
@@ -200,8 +200,37 @@ test "a desk has 5s to answer, unless it's given longer" with scenarios {
     each((4900ms, "", 0), (5100ms, "", 1), (5100ms, "--timeout 6s", 0))
 
   with_show(() => {
-    Stage.slow_down(:broadcast, delay)
+    Stage.slow_down(:broadcast, "recall", delay)
     expect run_command("{arguments} {option}").exit_code == exit_code
+  })
+}
+
+test "however long the tool stalls, and whenever, desks that answer in time are recalled"
+    with scenarios {
+  with_show(() => {
+    slow = each(Desk.all)
+    for kind in ["read", "recall"] { Stage.slow_down(slow, kind, 4s) }
+    process = start_command(arguments)
+    wait(1s * each(1..8))
+    process.signal(:stop)
+    wait(each(2s, 1m))
+    process.signal(:cont)
+    expect process.wait_for_exit(1m) == 0
+    expect Stage.heard() == show_mix()
+  })
+}
+
+test "a state that comes as its time runs out is either good for a recall, or changes nothing"
+    with scenarios {
+  with_show(() => {
+    Stage.slow_down(:monitor, "read", 5s + 1ms * each(-10..=10))
+    ran = run_command(arguments)
+    if ran.exit_code == 0 {
+      expect Stage.heard() == show_mix()
+    } else {
+      expect ran.stderr == "monitor: capture failed: it timed out\nNo desk was changed.\n"
+      expect not Stage.requests().any(((_, kind)) => kind == "recall")
+    }
   })
 }
 

@@ -16,7 +16,7 @@ pub type Rig {
   mix: Mix,
   plan: List<(Desk, Text, Mishap)> = [],
   log: List<(Desk, Text)> = [],
-  delays: Map<Desk, Duration> = Map(),
+  delays: Map<(Desk, Text), Duration> = Map(),
 }
 
 pub shared port Stage = Rig {
@@ -59,9 +59,12 @@ fn Rig.plan_mishap(edit self, desk: Desk, kind: Str, mishap: Mishap) {
   @plan.push((desk, kind, mishap))
 }
 
-// The desk takes this long to apply a recall.
-fn Rig.slow_down(edit self, desk: Desk, delay: Duration) { @delays[desk] = delay }
-fn Rig.delay_of(self, desk: Desk) -> Duration { @delays.get(desk) else 0s }
+// The desk takes this long over each request of that kind.
+fn Rig.slow_down(edit self, desk: Desk, kind: Text, delay: Duration) {
+  @delays[(desk, kind)] = delay
+}
+
+fn Rig.delay_of(self, desk: Desk, kind: Text) -> Duration { @delays.get((desk, kind)) else 0s }
 
 fn Rig.take_request(edit self, desk: Desk, kind: Str) -> Mishap? {
   @log.push((desk, kind))
@@ -97,7 +100,7 @@ pub fn bridge() -> u8 {
       if tasks.sleep(if mishap is :hang { 1h } else { 6s }) is not :woke { return 1 }
     }
 
-    if message.kind == "recall" and tasks.sleep(Stage.delay_of(desk)) is not :woke { return 1 }
+    if tasks.sleep(Stage.delay_of(desk, message.kind)) is not :woke { return 1 }
     Stage.apply(desk, message)
     reply: Text = match (mishap, message.kind) {
       (some(:crash), _) => return 9
