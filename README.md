@@ -82,7 +82,8 @@ That the requests then reach the right bridges, with the same values, is only te
   was decoded.
 - Output is dropped while the request is being sent in pieces, and after its answer.
 - The first fault is kept. An exit fails the request, unless it's a revert that was already confirmed.
-- After a bad answer, the request doesn't end until the bridge has exited.
+- A request that has its answer can't time out, and one that has timed out takes no later answer.
+- After a bad answer or a timeout, the request doesn't end until the bridge has exited.
 
 Splitting output into lines, passing each event to the right desk's request, and emptying the pipe
 before a request's last bytes go are only tested. An answer doesn't name its request, so a stray line
@@ -98,13 +99,14 @@ and any program but the three bridges.
 
 ## What's only tested
 
-Besides what's named above, that's timeouts, killing a bridge and its helpers, the second try of a
-revert, the limit on an answer's size, signals, the report's words and output that can't be written.
+Besides what's named above, that's when a timeout comes, killing a bridge and its helpers, the second
+try of a revert, the limit on an answer's size, signals, the report's words and output that can't be
+written.
 
 - The tests in src/ run the whole command against simulated desks on one stage box, with planned
   mishaps and with generated faults in its processes and pipes.
 - test/run.sh runs the built tool against the demo bridge, with up to 100,000 controls a desk.
-- test/real_bridges.py runs it against bridges that write stray lines, leave helpers running and
-  signal it.
+- test/real_bridges.py runs it against bridges that write stray lines, leave helpers running,
+  signal it and stall it.
 
 No real desk has been tried, and a bridge's confirmation is taken on trust.

@@ -10,6 +10,10 @@ import ./recall { Desks }
 // Lets a bridge that had filled its pipe write again, so that it isn't taken to be quiet.
 const quiet_time = 5ms
 
+// If a round of waiting and reading takes longer, we were held up, as by decoding a huge state. No
+// bridge could get its answer to us meanwhile, so the rest doesn't count toward the timeout.
+const max_round_time = 100ms
+
 pub type Bridges {
   commands: PerDesk<Command>,
   timeout: Duration,
@@ -82,24 +86,49 @@ fn Bridges.answer(edit self, desk: Desk) -> Answer? {
   }
 
   for other in Desk.all { @begin_if_unsent(other) }
-  began = Clock.monotonic()
-  var heard_at = Map<Desk, MonotonicTime>()
-  while @exchanges.any((_, exchange) => exchange.progress is not :done(_)) {
+  @listen()
+  for other in Desk.all { @stop_if_unanswered(other) }
+  while @is_busy() {
     if tasks.is_canceled() { return none }
-
-    // Another bridge may end this wait early, but it still reads what each has written.
-    ready = Desk.all.filter(other => @exchanges.get(other)?.progress is some(:sending(_)))
-    tasks.limit_waits(if ready.is_empty() { forever } else { quiet_time }, () => @running.wait())
-    writers = @handle_events()
-    now = Clock.monotonic()
-    for writer in writers { heard_at[writer] = now }
-    for other in ready {
-      if now - (heard_at.get(other) else began) >= quiet_time { @send_more(other) }
-    }
+    @running.wait()
+    _ = @handle_events()
   }
 
   :done(answer) = @exchanges.get(desk)?.progress else panic("the desk was sent a request")
   copy answer
+}
+
+fn Bridges.is_busy(self) -> Bool {
+  @exchanges.any((_, exchange) => exchange.progress is not :done(_))
+}
+
+// Sends the requests and reads the answers, until all have come or their time is up. A time limit
+// on the child wouldn't do, since that can kill a bridge whose answer is then read and accepted.
+fn Bridges.listen(edit self) {
+  began = Clock.monotonic()
+  var heard_at = Map<Desk, MonotonicTime>(), time_left = @timeout
+  while @is_busy() and not tasks.is_canceled() {
+    round_began = Clock.monotonic()
+
+    // Another bridge may end this wait early, but it still reads what each has written.
+    ready = Desk.all.filter(desk => @exchanges.get(desk)?.progress is some(:sending(_)))
+    wait_time = if ready.is_empty() { max_round_time / 2 } else { quiet_time }
+    tasks.limit_waits(min(wait_time, time_left), () => @running.wait())
+    writers = @handle_events()
+    if time_left <= 0s { return }  // That was a last look, for what came just in time.
+
+    now = Clock.monotonic()
+    time_left -= min(now - round_began, max_round_time)
+    for writer in writers { heard_at[writer] = now }
+    for desk in ready {
+      if now - (heard_at.get(desk) else began) >= quiet_time { @send_more(desk) }
+    }
+  }
+}
+
+fn Bridges.stop_if_unanswered(edit self, desk: Desk) {
+  edit exchange = @exchanges.get(desk) else return
+  if exchange.time_out() { @running.stop(desk) }
 }
 
 // Returns the desks whose bridges wrote something.
@@ -130,8 +159,6 @@ fn Bridges.begin_if_unsent(edit self, desk: Desk) {
     _ = @running.add(desk, start(@commands.at(desk)))
     _ = @running.send(desk, exchange.begin_whole())
   }
-
-  @running.set_time_limit(desk, @timeout)
 }
 
 // A bridge that no longer takes input goes on to exit or time out, which is then its answer.
@@ -156,11 +183,7 @@ fn start(command: Command) -> exec.StartResult {
 
 fn Bridges.receive(edit self, desk: Desk, take bytes: List<u8>) {
   if not @exchange(desk).receive(bytes) { return }
-  if @exchange(desk).progress is :dying(_) {
-    @running.stop(desk)
-  } else {
-    @running.set_time_limit(desk, forever)
-  }
+  if @exchange(desk).progress is :dying(_) { @running.stop(desk) }
 }
 
 fn Bridges.exchange(self, desk: Desk) -> edit Exchange {

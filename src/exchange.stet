@@ -41,7 +41,7 @@ pub type Progress =
   | sending(rest: List<u8>)  // More can go as soon as the bridge is seen to be quiet.
   | blocked(rest: List<u8>)  // The bridge has yet to take what it was sent.
   | awaited(LineReader)
-  | dying(Fault)  // It misbehaved, and has to be gone before it's replaced.
+  | dying(Fault)  // It misbehaved or timed out, and has to be gone before it's replaced.
   | done(Answer)
 
 pub spec fn Progress.is_success(self) -> Bool { self is :done(:captured(_) | :confirmed) }
@@ -137,6 +137,17 @@ fn next_answer(request: Request, edit lines: LineReader, edit bytes: List<u8>) -
   }
 
   if has_line { request.answer_in(lines.line()) } else { none }
+}
+
+// Returns true if there was no answer yet, so that the bridge has to be stopped.
+pub fn Exchange.time_out(edit self) -> Bool {
+  // A request that was answered doesn't time out, and one that times out takes no later answer.
+  claim result == (old @progress is not (:dying(_) | :done(_)))
+  claim if result { @progress is :dying(:timed_out) } else { identical(self, old self) }
+
+  if @progress is :dying(_) | :done(_) { return false }
+  @progress = :dying(:timed_out)
+  true
 }
 
 pub fn Exchange.note_exit(edit self, status: exec.ExitStatus) {
