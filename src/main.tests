@@ -220,6 +220,21 @@ test "however long the tool stalls, and whenever, desks that answer in time are 
   })
 }
 
+test "a stall doesn't cost a desk the first try of its revert" with scenarios {
+  with_show(() => {
+    Stage.plan_mishap(:monitor, "recall", :reject)
+    Stage.slow_down(each(Desk.all), "revert", 4s)
+    process = start_command(arguments)
+    wait(1s)
+    process.signal(:stop)
+    wait(1m)
+    process.signal(:cont)
+    expect process.wait_for_exit(1m) == 1
+    expect Stage.requests().count(((_, kind)) => kind == "revert") == 3
+    expect Stage.heard() == soundcheck_mix()
+  })
+}
+
 test "a state that comes as its time runs out is either good for a recall, or changes nothing"
     with scenarios {
   with_show(() => {
