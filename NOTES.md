@@ -5,12 +5,25 @@
 - **Should a desk be told the gain of a preamp that it doesn't own?** We assume that the gain lives
   in the stage box, where every desk sees it. So a recall sends it to the owner alone.
 - **What if two desks report different gains for one preamp before the recall?** The spec has each
-  desk sent the state that it reported, so each revert holds that desk's own reading. A bridge whose
-  desk can show a stale gain should leave the preamps that it doesn't own out of its state.
+  desk sent the state that it reported, so each revert holds that desk's own reading, and the last
+  to land wins. If the owner reads 20 and another desk a stale 45, a failed recall can leave the
+  preamp at 45 and still report "All three desks were reverted." We could instead revert a gain
+  through its owner alone, which we'd recommend, or refuse to recall while the readings differ.
 - **What messages does a bridge speak?** The spec doesn't say, so README.md defines them.
 - **Should an answer name its request?** Today it doesn't, so a stray line that's written just after
   a request was sent is taken as its answer, even if the bridge hasn't read the request yet. An id in
-  each would rule that out, but every bridge would have to change.
+  each would rule that out, but every bridge would have to change. A stray `recalled` can thus give
+  exit code 0 though the desk goes on to reject the recall.
+- **Should a rejection count after a confirmation?** Today only a bridge's first line does, so
+  `recalled` and then `rejected` is a success. It could fail the recall, as a late crash does.
+- **Should Ctrl-C cancel a recall that hasn't been sent yet?** Today it's ignored while the states
+  are read too, and the recall goes ahead. It could stop there, with no desk changed.
+- **Should a second recall be refused while one is running?** Today nothing stops it, and both can
+  exit with 0 and leave the desks on different snapshots. A lock would need a place that all share.
+- **Should the captured states be saved?** Today a tool that's killed reverts nothing. A file would
+  let a later run restore the desks.
+- **How large may a state be?** Today there's no limit, so a bridge that writes one endless line
+  can take gigabytes of memory before it times out. No desk has changed by then.
 
 ## Rules that must always hold
 
@@ -33,7 +46,7 @@
 - The reverts go out once every desk has answered its recall or failed, so no recall overlaps them.
 - A bridge that exits after confirming a recall, while another desk is still at work, fails it.
 - A revert that isn't confirmed is sent once more, to that desk alone. If it's confirmed then,
-  the report doesn't mention the first try.
+  the report doesn't mention the first try. A try that goes to a bridge as it exits still counts.
 - A bridge is killed along with every process that it started. At the end it has one timeout to exit.
 - An answer to a recall or a revert that's over 1 MiB, with its line break, is a bad answer. A
   state may be of any size.

@@ -55,6 +55,9 @@ writes one line in answer, and exits when its input ends. Anything else goes to 
 A bridge that crashes, times out or answers anything else is killed, and a new one is started for the
 revert. So a bridge's first request may be a revert.
 
+A revert holds every gain that its desk reported, whoever owns the preamp. So if a desk can show a
+stale gain for another desk's preamp, its bridge has to leave that gain out of its state.
+
 ## What's proved
 
 **The snapshot.** One that decodes is accepted, unchanged, just if each preamp's owner has a gain for
@@ -62,8 +65,8 @@ it and each gain has an owner. Decoding the JSON is only tested.
 
 **The recall.** These hold of the requests that the recall logic makes, whatever answers it gets:
 
-- A desk is sent only its own section's controls, and its own section's gains for the preamps that it
-  owns. No two desks are recalled with a gain for the same preamp.
+- A desk's recall holds just its own section's controls, and that section's gains for the preamps
+  that it owns. No two desks are recalled with a gain for the same preamp. That isn't so of reverts.
 - No recall is sent until all three states are captured, and it sets nothing that its desk's state
   lacks.
 - Either all three desks confirm, or no recall is sent, or all three are sent a revert. It only gives
@@ -94,8 +97,9 @@ it, the code that's chosen is 0 just if the recall was confirmed, 3 just if a re
 otherwise 1. Only a recall starts a bridge.
 
 The proofs stop there. They don't say that a run finishes, or that it can't crash or run out of
-memory. One rule is checked at run time: the limits in package.stet refuse any file but the snapshot,
-and any program but the three bridges.
+memory. That a good snapshot leads to a recall, and that a bridge's good answer is noticed, are only
+tested. One rule is checked at run time: the limits in package.stet refuse any file but the
+snapshot, and any program but the three bridges.
 
 ## What's only tested
 
