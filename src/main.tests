@@ -118,6 +118,16 @@ test "a mishap in the recall reverts every desk, for good" (desk: Desk, mishap: 
   })
 }
 
+test "a stale gain on another desk isn't heard after a revert" with scenarios {
+  with_show(() => {
+    Stage.show_stale_gain(:broadcast, "vocal", "45")
+    Stage.slow_down(each(Desk.all), "revert", 1s)  // Each desk's revert has a turn at landing last.
+    Stage.plan_mishap(:monitor, "recall", :reject)
+    expect run_command(arguments).stderr.ends_with("All three desks were reverted.\n")
+    expect Stage.heard() == soundcheck_mix()
+  })
+}
+
 test "a revert survives one mishap, and a second is reported" (
   desk: Desk,
   mishap: Mishap,

@@ -17,6 +17,7 @@ pub type Rig {
   plan: List<(Desk, Text, Mishap)> = [],
   log: List<(Desk, Text)> = [],
   delays: Map<(Desk, Text), Duration> = Map(),
+  stale_gains: Map<(Desk, Text), Text> = Map(),
 }
 
 pub shared port Stage = Rig {
@@ -25,6 +26,7 @@ pub shared port Stage = Rig {
   plan_mishap,
   slow_down,
   delay_of,
+  show_stale_gain,
   take_request,
   state_of,
   apply,
@@ -66,6 +68,11 @@ fn Rig.slow_down(edit self, desk: Desk, kind: Text, delay: Duration) {
 
 fn Rig.delay_of(self, desk: Desk, kind: Text) -> Duration { @delays.get((desk, kind)) else 0s }
 
+// The desk reports this gain, whatever the preamp's really is.
+fn Rig.show_stale_gain(edit self, desk: Desk, preamp: Text, gain: Text) {
+  @stale_gains[(desk, preamp)] = gain
+}
+
 fn Rig.take_request(edit self, desk: Desk, kind: Str) -> Mishap? {
   @log.push((desk, kind))
   @plan.remove(try @plan.find_where(planned => planned.0 == desk and planned.1 == kind)).2
@@ -75,7 +82,8 @@ fn Rig.state_of(self, desk: Desk) -> Text {
   var gains = List<Text>(), controls = List<Text>()
   for name, value in @mix {
     match name.cut(' ') {
-      (preamp, none) => gains.push("{json.quote(preamp)}:{value}")
+      (preamp, none) =>
+        gains.push("{json.quote(preamp)}:{@stale_gains.get((desk, name)) else value}")
       (owner, some(control)) => if owner == desk.name {
         controls.push("{json.quote(control)}:{value}")
       }
