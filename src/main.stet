@@ -66,6 +66,8 @@ fn main() -> u8 {
 }
 
 fn recall_and_report(show: snapshot.Snapshot, options: Options) -> u8 {
+  proved require show.has_owners_gains()
+
   var desks = Bridges.new(bridge_commands(options), options.timeout)
   outcome = with Desks = edit desks { recall.run(show) }
   if outcome is :recalled {

@@ -27,6 +27,8 @@ pub type Outcome = recalled | not_captured(Faults) | reverted(recall: Faults, re
 unique type Started { captured: PerDesk<Settings> } must finish
 
 pub fn run(snapshot: Snapshot) -> Outcome {
+  proved require snapshot.has_owners_gains()
+
   // A desk is only ever sent its own part of the snapshot.
   claim before Desks.recall(desk, part) { identical(part, snapshot.part_for(desk)) }
 
@@ -46,6 +48,17 @@ pub fn run(snapshot: Snapshot) -> Outcome {
 
   claim before Desks.recall(desk, part) {
     any Desks.state(asked) returned :captured(state) { asked == desk and state.covers(part) }
+  }
+
+  // Whichever desk's revert lands last, a preamp is left at the gain that its owner reported.
+  claim before Desks.revert(_, settings) {
+    every preamp, owner in snapshot.owners {
+      any Desks.state(asked) returned :captured(state) {
+        asked == owner
+          and (not settings.gains.has(preamp)
+            or settings.gains.get(preamp) == state.gains.get(preamp))
+      }
+    }
   }
 
   // No recall can undo a revert.

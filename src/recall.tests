@@ -78,6 +78,38 @@ test "any fault on any desk sends every desk its earlier state" (failing: Desk, 
     == Desk.all.map(desk => (desk, soundcheck(desk)))
 }
 
+test "whatever the desks show for a preamp, the reverts agree on its gain" {
+  // The snapshot gives the vocal to foh and the kick to the monitor, and doesn't name the spare.
+  (preamp, owner): (Text, Desk?) = each(("vocal", :foh), ("kick", :monitor), ("spare", none))
+  readings: List<Text?> = Desk.all.map(_ => each(none, "20", "20.0", "45"))
+  if owner is some(desk) and readings[Int(desk)] is none { return }  // That fails the capture.
+
+  var states = Desk.all.map(desk => state_before(desk))
+  for at, reading in readings {
+    match reading {
+      some(gain) => states[at].gains[preamp] = json.Number.of(gain) else panic("it's a number")
+      none => _ = states[at].gains.swap_remove(preamp)
+    }
+
+    Desks.state.answer_next(:captured(states[at]))
+  }
+
+  answer_confirmations(only(:monitor, :timed_out))
+  answer_confirmations(only(:broadcast, :timed_out))
+  _ = recall_show()
+
+  is_disputed = Set.of(readings.filter_map(reading => reading)).size > 1
+  expect Desks.revert.calls.size == 4
+  for call in Desks.revert.calls {
+    var expected = copy states[Int(call.args.desk)]
+    if is_disputed and owner != call.args.desk {
+      expected.gains.retain((name, _) => name != preamp)
+    }
+
+    expect json.encode(call.args.settings) == json.encode(expected)
+  }
+}
+
 test "a revert that fails is sent again, to that desk alone" {
   second_try = each(no_faults, only(:monitor, :exited(2)))
   answer_confirmations(only(:foh, :timed_out))

@@ -22,9 +22,7 @@ pub fn Invalid.message(self) -> Text {
 
 pub fn parse(source: [u8]) -> Snapshot {
   // Every shared preamp gets a gain from its owner.
-  claim if succeeds {
-    every preamp, owner in result.owners { result.desks.at(owner).gains.has(preamp) }
-  }
+  claim if succeeds { result.has_owners_gains() }
 
   // A snapshot is accepted, unchanged, just if it decodes and its gains and owners match up.
   claim json.decode_strict<Snapshot> called
@@ -53,8 +51,11 @@ pub fn parse(source: [u8]) -> Snapshot {
 }
 
 spec fn is_consistent(snapshot: Snapshot) -> Bool {
-  (every preamp, owner in snapshot.owners { snapshot.desks.at(owner).gains.has(preamp) })
-    and every desk: Desk { has_owners(snapshot, desk) }
+  snapshot.has_owners_gains() and every desk: Desk { has_owners(snapshot, desk) }
+}
+
+pub spec fn Snapshot.has_owners_gains(self) -> Bool {
+  every preamp, owner in @owners { @desks.at(owner).gains.has(preamp) }
 }
 
 spec fn has_owners(snapshot: Snapshot, desk: Desk) -> Bool {
