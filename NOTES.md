@@ -2,14 +2,6 @@
 
 ## Open questions about the spec
 
-- **Should a desk be told the gain of a preamp that it doesn't own?** We assume that the gain lives
-  in the stage box, where every desk sees it. So a recall sends it to the owner alone.
-- **What if two desks report different gains for one preamp before the recall?** The spec has each
-  desk sent the state that it reported, so each revert holds that desk's own reading, and the last
-  to land wins. If the owner reads 20 and another desk a stale 45, a failed recall can leave the
-  preamp at 45 and still report "All three desks were reverted." We could instead revert a gain
-  through its owner alone, which we'd recommend, or refuse to recall while the readings differ.
-- **What messages does a bridge speak?** The spec doesn't say, so README.md defines them.
 - **Should an answer name its request?** Today it doesn't, so a stray line that's written just after
   a request was sent is taken as its answer, even if the bridge hasn't read the request yet. An id in
   each would rule that out, but every bridge would have to change. A stray `recalled` can thus give
@@ -31,7 +23,9 @@
    desk's value for it is ever recalled.
 2. No desk is sent a recall until the state of all three has been captured.
 3. Either every desk confirms the new state, or every desk is sent its revert.
-4. A revert puts back exactly the values that were read before the recall.
+4. A revert puts back exactly the values that were read before the recall, but for gains that the
+   states disagree on. It never sends a preamp any gain but the one that its owner reported, if it
+   has an owner.
 5. The report never says that a desk is recalled or restored unless it confirmed that, and it names
    each desk that failed, and why.
 

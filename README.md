@@ -55,8 +55,9 @@ writes one line in answer, and exits when its input ends. Anything else goes to 
 A bridge that crashes, times out or answers anything else is killed, and a new one is started for the
 revert. So a bridge's first request may be a revert.
 
-A revert holds every gain that its desk reported, whoever owns the preamp. So if a desk can show a
-stale gain for another desk's preamp, its bridge has to leave that gain out of its state.
+A revert holds the state that its desk reported. But if the states give a preamp different gains,
+only its owner's revert holds that gain, and none does if the snapshot gives it no owner. Gains are
+compared as written, so 20 and 20.0 differ. Differing readings never stop a recall.
 
 ## What's proved
 
@@ -66,13 +67,15 @@ it and each gain has an owner. Decoding the JSON is only tested.
 **The recall.** These hold of the requests that the recall logic makes, whatever answers it gets:
 
 - A desk's recall holds just its own section's controls, and that section's gains for the preamps
-  that it owns. No two desks are recalled with a gain for the same preamp. That isn't so of reverts.
+  that it owns. No two desks are recalled with a gain for the same preamp.
 - No recall is sent until all three states are captured, and it sets nothing that its desk's state
   lacks.
 - Either all three desks confirm, or no recall is sent, or all three are sent a revert. It only gives
   up if a desk failed, or didn't report something that it would set.
-- A revert holds exactly what was read from that desk before any recall. Every recall has been
-  answered or has failed by then, and none follows.
+- A revert holds exactly what was read from that desk before any recall, less the gains that the
+  states disagree on and that it doesn't own. So it never sends a preamp that has an owner any gain
+  but the one that the owner reported.
+- Every recall has been answered or has failed before any revert, and none follows.
 - A desk counts as recalled or restored only if a confirmation came after that request.
 - The outcome blames just the desks that failed, each with its own fault. For a revert, that's how
   its last try ended.

@@ -48,6 +48,11 @@ pub fn Settings.name_missing_from(self, other: Settings) -> Text? {
   none
 }
 
+// Gains are compared as they were written, so 20 and 20.0 differ.
+pub fn Settings.disputes(self, preamp: Text, gain: json.Number) -> Bool {
+  @gains.get(preamp) is some(own) and own != gain
+}
+
 pub spec fn Settings.covers(self, other: Settings) -> Bool {
   (every preamp, _ in other.gains { @gains.has(preamp) })
     and (every name, _ in other.controls { @controls.has(name) })

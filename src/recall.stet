@@ -39,11 +39,12 @@ pub fn run(snapshot: Snapshot) -> Outcome {
 
   claim before Desks.state(_) { Desks.recall never called }
 
-  // A revert holds exactly what was read from that desk, which covers all that its recall sets.
+  // A revert is made from what the desks reported, which covers all that their recalls set.
   claim before Desks.revert(desk, settings) {
-    any Desks.state(asked) returned :captured(state) {
-      asked == desk and identical(state, settings)
-    }
+    last Desks.state(:foh) returned :captured(foh)
+      and last Desks.state(:monitor) returned :captured(monitor)
+      and last Desks.state(:broadcast) returned :captured(broadcast)
+      and identical(settings, snapshot.revert_for(desk, PerDesk { foh, monitor, broadcast }))
   }
 
   claim before Desks.recall(desk, part) {
@@ -123,7 +124,7 @@ pub fn run(snapshot: Snapshot) -> Outcome {
     started.commit()
     :recalled
   } else {
-    :reverted(recall: faults, revert: started.revert())
+    :reverted(recall: faults, revert: started.revert(snapshot))
   }
 }
 
@@ -189,15 +190,15 @@ fn start(snapshot: Snapshot, take captured: PerDesk<Settings>) -> Started {
 fn Started.commit(take self) { Started { .. } = take self }
 
 // The desk that failed is reverted too, since it may have applied some of its part.
-fn Started.revert(take self) -> Faults {
+fn Started.revert(take self, snapshot: Snapshot) -> Faults {
   Started { captured } = take self
-  for desk in Desk.all { Desks.revert(desk, captured.at(desk)) }
+  for desk in Desk.all { Desks.revert(desk, snapshot.revert_for(desk, captured)) }
   faults = confirmations()
   if is_clear(faults) { return faults }
 
   // A bridge may have died just as its revert was sent, and a new one can still deliver it.
   for desk in Desk.all {
-    if faults.at(desk) is not none { Desks.revert(desk, captured.at(desk)) }
+    if faults.at(desk) is not none { Desks.revert(desk, snapshot.revert_for(desk, captured)) }
   }
 
   confirmations()

@@ -83,3 +83,25 @@ pub proof fn one_desk_sets_each_gain(snapshot: Snapshot, a: Desk, b: Desk, pream
   require a != b
   claim not (snapshot.part_for(a).gains.has(preamp) and snapshot.part_for(b).gains.has(preamp))
 }
+
+// Returns the desk's state, without the gains that are in dispute and that it doesn't own. Such a
+// gain may be stale, and would be heard if this revert landed last.
+pub fn Snapshot.revert_for(self, desk: Desk, states: PerDesk<Settings>) -> Settings {
+  claim identical(result.controls, states.at(desk).controls)
+  claim every preamp: Text {
+    gain = states.at(desk).gains.get(preamp)
+    is_agreed = every other: Desk {
+      not states.at(other).gains.has(preamp) or states.at(other).gains.get(preamp) == gain
+    }
+
+    result.gains.get(preamp) == if is_agreed or @owners.get(preamp) == desk { gain } else { none }
+  }
+
+  var revert = copy states.at(desk)
+  revert.gains.retain((preamp, gain) => {
+    @owners.get(preamp) == desk
+      or not Desk.all.any(other => states.at(other).disputes(preamp, gain))
+  })
+
+  revert
+}
