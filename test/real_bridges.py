@@ -11,6 +11,7 @@ import select
 import signal
 import subprocess
 import sys
+import threading
 import time
 
 DESKS = ["foh", "monitor", "broadcast"]
@@ -29,7 +30,8 @@ def controls(count):
 
 
 def say(line):
-    print(line, flush=True)
+    sys.stdout.buffer.write(f"{line}\n".encode())  # In one piece, since a thread may write too.
+    sys.stdout.buffer.flush()
 
 
 def bridge(desk):
@@ -42,6 +44,8 @@ def bridge(desk):
             say(json.dumps({"type": "state", "controls": controls(plan.get("controls", 0))}))
             if "stray" in plan:
                 write_stray(plan)
+            if "chatter" in plan:
+                threading.Thread(target=chatter, args=[plan["chatter"]], daemon=True).start()
         elif kind == "revert":
             say(REJECTED if is_helper_alive() else '{"type":"reverted"}')
         else:
@@ -94,11 +98,16 @@ def is_helper_alive():
 
 
 def write_stray(plan):
-    """The recall is more than a pipe holds, so it can't have been sent before this returns."""
     if plan["waits_for_recall"]:
         select.select([sys.stdin], [], [])
-    time.sleep(0.2 if plan["waits_for_recall"] else 0.003)
+    time.sleep(0.2 if plan["waits_for_recall"] else plan.get("delay", 0.003))
     say(plan["stray"])
+
+
+def chatter(line):
+    while True:
+        os.write(1, f"{line}\n".encode())
+        time.sleep(0.002)
 
 
 def expect(plan, exit_code, stdout, stderr, timeout="60s"):
@@ -124,6 +133,13 @@ def test_stray_lines_are_dropped():
         plan = {"controls": 100_000, "waits_for_recall": waits_for_recall}
         expect({**plan, "stray": "ready"}, 0, CONFIRMED, "")
         expect({**plan, "stray": RECALLED, "recall": REJECTED}, 1, "", REFUSAL + REVERTED)
+
+
+def test_a_stray_line_is_no_answer_even_after_the_request():
+    plan = {"waits_for_recall": False, "delay": 0.02}
+    expect({**plan, "stray": RECALLED, "recall": REJECTED}, 1, "", REFUSAL + REVERTED)
+    expect({**plan, "stray": "ready"}, 0, CONFIRMED, "")
+    expect({"chatter": "meter"}, 0, CONFIRMED, "")
 
 
 def test_a_helper_is_gone_before_any_revert():
@@ -161,6 +177,7 @@ if len(sys.argv) > 1:
     bridge(sys.argv[1])
 else:
     test_stray_lines_are_dropped()
+    test_a_stray_line_is_no_answer_even_after_the_request()
     test_a_helper_is_gone_before_any_revert()
     test_a_helper_is_gone_at_the_end()
     test_signals_stop_neither_the_tool_nor_a_bridge()
