@@ -6,7 +6,7 @@ import unix
 import server/scenarios { CommandResult, run_command, start_command, wait, write_file }
 import ./desk { Desk }
 import ./samples { show }
-import ./stage { Mishap, Mix, Rig, Stage, soundcheck_mix }
+import ./stage { Mishap, Mix, Rig, Stage, Stray, soundcheck_mix }
 
 with Stage = Rig.new()
 
@@ -169,6 +169,25 @@ test "whatever goes wrong, the exit code tells the truth about the mix" (
       0 => expect Stage.heard() == show_mix()
       1 => expect Stage.heard() == soundcheck_mix()
       else => expect exit_code == 3 and Desk.all.all(desk => Stage.requests().has((desk, "revert")))
+    }
+  })
+}
+
+test "stray lines change neither the report nor the mix" (strays: [(Desk, Stray)], rejecting: Desk?)
+    with scenarios {
+  with_show(() => {
+    for (desk, stray) in strays { Stage.plan_stray(desk, stray) }
+    if rejecting is some(desk) {
+      Stage.plan_mishap(desk, "recall", :reject)
+      expect run_command(arguments) == CommandResult {
+        exit_code: 1,
+        stderr: "{desk.name}: recall failed: {reason_for(:reject)}\nAll three desks were reverted.\n",
+      }
+
+      expect Stage.heard() == soundcheck_mix()
+    } else {
+      expect run_command(arguments).exit_code == 0
+      expect Stage.heard() == show_mix()
     }
   })
 }

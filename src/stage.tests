@@ -9,12 +9,45 @@ import ./desk { Desk }
 // timeout.
 pub type Mishap = reject | crash | hang | babble | land_late
 
+// A line that a bridge writes besides its answer. Most look like an answer in some way.
+pub type Stray =
+  | blank
+  | noise
+  | without_id(Verdict)
+  | earlier_id(Verdict)
+  | later_id(Verdict)
+  | quoted_id(Verdict)
+  | nested_id(Verdict)
+  | in_list(Verdict)
+  | cut_off(Verdict)
+
+pub type Verdict = state | recalled | reverted | rejected
+
+fn Stray.line(self, id: Int) -> Text {
+  match self {
+    :blank => ""
+    :noise => "ready"
+    :without_id(verdict) => "\{{verdict.members()}}"
+    :earlier_id(verdict) => "\{{verdict.members()},\"id\":{id - 3}}"
+    :later_id(verdict) => "\{{verdict.members()},\"id\":{id}00}"
+    :quoted_id(verdict) => "\{{verdict.members()},\"id\":\"{id}\"}"
+    :nested_id(verdict) => "\{{verdict.members()},\"controls\":\{\"id\":{id}}}"
+    :in_list(verdict) => "[\{{verdict.members()},\"id\":{id}}]"
+    :cut_off(verdict) => "\{\"id\":{id},{verdict.members()}"
+  }
+}
+
+fn Verdict.members(self) -> Text {
+  "\"type\":\"{@name}\"" + if self is :rejected { `,"reason":"stray"` } else { "" }
+}
+
 // What can be heard. A gain is named for its preamp, and a control as in "foh fader".
 pub type Mix = Map<Text, Text>
 
 pub type Rig {
   mix: Mix,
   plan: List<(Desk, Text, Mishap)> = [],
+  strays: List<(Desk, Stray)> = [],
   log: List<(Desk, Text)> = [],
   delays: Map<(Desk, Text), Duration> = Map(),
   stale_gains: Map<(Desk, Text), Text> = Map(),
@@ -24,6 +57,8 @@ pub shared port Stage = Rig {
   heard,
   requests,
   plan_mishap,
+  plan_stray,
+  strays_of,
   slow_down,
   delay_of,
   show_stale_gain,
@@ -34,6 +69,7 @@ pub shared port Stage = Rig {
 
 pub data Message {
   kind: Text,
+  id: Int = 0,
   gains: Map<Text, json.RawJson> = Map(),
   controls: Map<Text, json.RawJson> = Map(),
 }
@@ -59,6 +95,13 @@ fn Rig.requests(self) -> List<(Desk, Text)> { @log }
 // The mishap happens once, at the desk's next request of that kind.
 fn Rig.plan_mishap(edit self, desk: Desk, kind: Str, mishap: Mishap) {
   @plan.push((desk, kind, mishap))
+}
+
+// The bridge writes this line before and after each of its answers.
+fn Rig.plan_stray(edit self, desk: Desk, stray: Stray) { @strays.push((desk, stray)) }
+
+fn Rig.strays_of(self, desk: Desk, id: Int) -> Text {
+  @strays.filter(planned => planned.0 == desk).map(planned => planned.1.line(id) + "\n").join("")
 }
 
 // The desk takes this long over each request of that kind.
@@ -119,7 +162,8 @@ pub fn bridge() -> u8 {
       else => `{"type":"reverted"}`
     }
 
-    io.write_stdout(reply + "\n") catch _ { return 1 }
+    strays = Stage.strays_of(desk, message.id)
+    io.write_stdout("{strays}{reply}\n{strays}") catch _ { return 1 }
   }
 
   _ = Stage.take_request(desk, "exit")
