@@ -2,12 +2,6 @@
 
 ## Open questions about the spec
 
-- **Should an answer name its request?** Today it doesn't, so a stray line that's written just after
-  a request was sent is taken as its answer, even if the bridge hasn't read the request yet. An id in
-  each would rule that out, but every bridge would have to change. A stray `recalled` can thus give
-  exit code 0 though the desk goes on to reject the recall.
-- **Should a rejection count after a confirmation?** Today only a bridge's first line does, so
-  `recalled` and then `rejected` is a success. It could fail the recall, as a late crash does.
 - **Should Ctrl-C cancel a recall that hasn't been sent yet?** Today it's ignored while the states
   are read too, and the recall goes ahead. It could stop there, with no desk changed.
 - **Should a second recall be refused while one is running?** Today nothing stops it, and both can
@@ -28,6 +22,7 @@
    has an owner.
 5. The report never says that a desk is recalled or restored unless it confirmed that, and it names
    each desk that failed, and why.
+6. Only a line with a request's own id answers it.
 
 ## Other rules
 
@@ -44,10 +39,9 @@
 - A bridge is killed along with every process that it started. At the end it has one timeout to exit.
 - An answer to a recall or a revert that's over 1 MiB, with its line break, is a bad answer. A
   state may be of any size.
-- What a bridge writes between its answer and the next request is dropped. A request counts as sent
-  with its last two bytes, which wait until the rest is written and the bridge is seen to be quiet.
-  That adds about 5 ms. A bridge that never pauses for that long times out. A new bridge has no
-  earlier answer, so its first line is always taken as one.
+- An id has to be repeated as it was sent, so a line with `4.0` or `"4"` for 4 is dropped.
+- A line ends only at its line break. If a bridge leaves one unfinished, its next answer is part of
+  that line, and so is dropped.
 - Once the snapshot is read, Ctrl-C, Ctrl-Z and every other signal that can be caught are ignored
   until the run ends.
 - Success is reported on standard output, and a failure on standard error. If standard output can't

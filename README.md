@@ -43,16 +43,22 @@ understands. Whatever a section leaves out stays as it is.
 ## A bridge
 
 A bridge is run with its desk's name as its one argument. It reads a line of JSON for each request,
-writes one line in answer, and exits when its input ends. Anything else goes to standard error.
+writes one line in answer, and exits when its input ends. Its messages for people go to standard
+error.
 
 | Request | Answer |
 |-|-|
-| `{"type":"read"}` | `{"type":"state","gains":{…},"controls":{…}}` |
-| `{"type":"recall","gains":{…},"controls":{…}}` | `{"type":"recalled"}`, once the desk has applied it |
-| `{"type":"revert","gains":{…},"controls":{…}}` | `{"type":"reverted"}`, once the desk has applied it |
-| Any of those | `{"type":"rejected","reason":"…"}` |
+| `{"type":"read","id":1}` | `{"type":"state","id":1,"gains":{…},"controls":{…}}` |
+| `{"type":"recall","id":4,"gains":{…},"controls":{…}}` | `{"type":"recalled","id":4}`, once the desk has applied it |
+| `{"type":"revert","id":7,"gains":{…},"controls":{…}}` | `{"type":"reverted","id":7}`, once the desk has applied it |
+| Any of those | `{"type":"rejected","id":…,"reason":"…"}` |
 
-A bridge that crashes, times out or answers anything else is killed, and a new one is started for the
+Each request's `id` is a positive whole number that no other request in the run has. Members may come
+in any order. The answer is the first line that's a JSON object with that id, and it's a bad answer
+if it isn't one that the table gives for the request. It stands even if a later line contradicts it,
+so `recalled` and then `rejected` is a confirmation. Every other line is dropped.
+
+A bridge that crashes, times out or gives a bad answer is killed, and a new one is started for the
 revert. So a bridge's first request may be a revert.
 
 A revert holds the state that its desk reported. But if the states give a preamp different gains,
@@ -84,16 +90,17 @@ That the requests then reach the right bridges, with the same values, is only te
 
 **A bridge's answer.** These hold of each request, whatever its bridge writes and however it ends:
 
-- Only a line that decodes as that request's own confirmation confirms it, and a state is kept as it
-  was decoded.
-- Output is dropped while the request is being sent in pieces, and after its answer.
+- Its id is greater than that of every request before it.
+- Its answer is the first line that's found to have that id, unless a line is too long before then.
+  No other line settles it, and no later line changes its answer.
+- That line only confirms it if it decodes as the request's own confirmation, and a state is kept as
+  it was decoded.
 - The first fault is kept. An exit fails the request, unless it's a revert that was already confirmed.
 - A request that has its answer can't time out, and one that has timed out takes no later answer.
 - After a bad answer or a timeout, the request doesn't end until the bridge has exited.
 
-Splitting output into lines, passing each event to the right desk's request, and emptying the pipe
-before a request's last bytes go are only tested. An answer doesn't name its request, so a stray line
-that's written just after those bytes is taken as the answer.
+Splitting output into lines, finding the id in a line, and passing each line to the right desk's
+request are only tested.
 
 **The exit code.** The command makes at most one recall, of the snapshot that was accepted. After
 it, the code that's chosen is 0 just if the recall was confirmed, 3 just if a revert wasn't, and

@@ -46,4 +46,5 @@ def answer(request):
 
 
 for line in sys.stdin:
-    print(json.dumps(answer(json.loads(line))), flush=True)
+    request = json.loads(line)
+    print(json.dumps({**answer(request), "id": request["id"]}), flush=True)

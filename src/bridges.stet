@@ -1,14 +1,13 @@
 // Reaches each desk through its bridge, which is a child process.
 import children { Children }
 import exec
+import system
 import tasks
 import ./desk { Desk, Fault, PerDesk, Settings }
 import ./exchange { Exchange }
+import ./lines { LineBuffer }
 import ./protocol { Answer, Request }
 import ./recall { Desks }
-
-// Lets a bridge that had filled its pipe write again, so that it isn't taken to be quiet.
-const quiet_time = 5ms
 
 // If a round of waiting and reading takes longer, we were held up, as by decoding a huge state. No
 // bridge could get its answer to us meanwhile, so the rest doesn't count toward the timeout.
@@ -18,14 +17,16 @@ pub type Bridges {
   commands: PerDesk<Command>,
   timeout: Duration,
   running: Children<Desk>,
+  output: Map<Desk, LineBuffer>,   // Of each desk's latest bridge.
   exchanges: Map<Desk, Exchange>,  // The latest with each desk.
+  last_id: Size,
 }
+  claim every method { @last_id >= old @last_id }
 
 // `timeout` is how long a bridge has for each answer. A bridge starts when it's first needed.
 pub fn Bridges.new(take commands: PerDesk<Command>, timeout: Duration) -> Bridges {
-  // With no room to queue, a request's ending is only accepted once the rest has been written.
-  running = Children<Desk>.new(max_queued_bytes: 0)
-  Bridges { commands, timeout, running, exchanges: Map() }
+  running = Children<Desk>.new(max_queued_bytes: system.no_limit)
+  Bridges { commands, timeout, running, output: Map(), exchanges: Map(), last_id: 0 }
 }
 
 pub Bridges is Desks {
@@ -70,7 +71,11 @@ pub fn Bridges.close(edit self) {
 }
 
 fn Bridges.queue(edit self, desk: Desk, take request: Request) {
-  @exchanges[desk] = Exchange.new(request)
+  // Each request's id is greater than all before it.
+  claim @exchanges.get(desk)?.id == @last_id and @last_id > old @last_id
+
+  @last_id += 1
+  @exchanges[desk] = Exchange.new(@last_id, request)
 }
 
 // Runs all the exchanges to their end, and returns this desk's answer, or none if it's canceled.
@@ -91,7 +96,7 @@ fn Bridges.answer(edit self, desk: Desk) -> Answer? {
   while @is_busy() {
     if tasks.is_canceled() { return none }
     @running.wait()
-    _ = @handle_events()
+    @handle_events()
   }
 
   :done(answer) = @exchanges.get(desk)?.progress else panic("the desk was sent a request")
@@ -105,24 +110,13 @@ fn Bridges.is_busy(self) -> Bool {
 // Sends the requests and reads the answers, until all have come or their time is up. A time limit
 // on the child wouldn't do, since that can kill a bridge whose answer is then read and accepted.
 fn Bridges.listen(edit self) {
-  began = Clock.monotonic()
-  var heard_at = Map<Desk, MonotonicTime>(), time_left = @timeout
+  var time_left = @timeout
   while @is_busy() and not tasks.is_canceled() {
     round_began = Clock.monotonic()
-
-    // Another bridge may end this wait early, but it still reads what each has written.
-    ready = Desk.all.filter(desk => @exchanges.get(desk)?.progress is some(:sending(_)))
-    wait_time = if ready.is_empty() { max_round_time / 2 } else { quiet_time }
-    tasks.limit_waits(min(wait_time, time_left), () => @running.wait())
-    writers = @handle_events()
+    tasks.limit_waits(min(max_round_time / 2, time_left), () => @running.wait())
+    @handle_events()
     if time_left <= 0s { return }  // That was a last look, for what came just in time.
-
-    now = Clock.monotonic()
-    time_left -= min(now - round_began, max_round_time)
-    for writer in writers { heard_at[writer] = now }
-    for desk in ready {
-      if now - (heard_at.get(desk) else began) >= quiet_time { @send_more(desk) }
-    }
+    time_left -= min(Clock.monotonic() - round_began, max_round_time)
   }
 }
 
@@ -131,41 +125,26 @@ fn Bridges.stop_if_unanswered(edit self, desk: Desk) {
   if exchange.time_out() { @running.stop(desk) }
 }
 
-// Returns the desks whose bridges wrote something.
-fn Bridges.handle_events(edit self) -> List<Desk> {
-  var writers = List<Desk>()
+fn Bridges.handle_events(edit self) {
   while @running.next() is some(event) {
-    match take event {
-      :output(desk, bytes) => {
-        writers.push_unique(desk)
-        @receive(desk, bytes)
-      }
-      :writable(desk) => @exchange(desk).unblock()
-      :exited(desk, run) => @exchange(desk).note_exit(run.status)
-      :error(_, _) => {}
+    match event {
+      :output(desk, bytes) => @receive(desk, bytes)
+      :exited(desk, run) => @note_exit(desk, run.status)
+      :error(_, _) | :writable(_) => {}
     }
   }
-
-  writers
 }
 
 fn Bridges.begin_if_unsent(edit self, desk: Desk) {
   edit exchange = @exchanges.get(desk) else return
   if exchange.progress is not :unsent { return }
-  if @running.has(desk) {
-    exchange.begin_in_pieces()
-    @send_more(desk)
-  } else {
+  if not @running.has(desk) {
     _ = @running.add(desk, start(@commands.at(desk)))
-    _ = @running.send(desk, exchange.begin_whole())
+    @output[desk] = LineBuffer.new()
   }
-}
 
-// A bridge that no longer takes input goes on to exit or time out, which is then its answer.
-fn Bridges.send_more(edit self, desk: Desk) {
-  edit exchange = @exchanges.get(desk) else panic("only a request is sent")
-  sent = @running.send(desk, exchange.next_piece() else return)
-  exchange.note_piece(was_taken: sent is :queued)
+  // A bridge that no longer takes input goes on to exit or time out, which is then its answer.
+  _ = @running.send(desk, exchange.begin())
 }
 
 fn start(command: Command) -> exec.StartResult {
@@ -181,11 +160,16 @@ fn start(command: Command) -> exec.StartResult {
   exec.start(command, options)
 }
 
-fn Bridges.receive(edit self, desk: Desk, take bytes: List<u8>) {
-  if not @exchange(desk).receive(bytes) { return }
-  if @exchange(desk).progress is :dying(_) { @running.stop(desk) }
+fn Bridges.receive(edit self, desk: Desk, bytes: [u8]) {
+  edit buffer = @output.get(desk) else panic("the bridge was started")
+  edit exchange = @exchanges.get(desk) else panic("a bridge only starts for a request")
+  for piece in bytes.split_inclusive('\n') {
+    line = buffer.add(piece, exchange.max_line_bytes()) else continue
+    if exchange.receive(line) and exchange.progress is :dying(_) { @running.stop(desk) }
+  }
 }
 
-fn Bridges.exchange(self, desk: Desk) -> edit Exchange {
-  @exchanges.get(desk) else panic("a bridge only starts for a request")
+fn Bridges.note_exit(edit self, desk: Desk, status: exec.ExitStatus) {
+  edit exchange = @exchanges.get(desk) else panic("a bridge only starts for a request")
+  exchange.note_exit(status)
 }

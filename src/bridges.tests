@@ -4,10 +4,15 @@ import ./desk { Fault }
 
 with Exec, Scripts = FakeExec.new(), Net = FakeStreams.new()
 
-const state = `{"type":"state"}` + "\n"
-const recalled = `{"type":"recalled"}` + "\n"
-const reverted = `{"type":"reverted"}` + "\n"
-const rejected = `{"type":"rejected","reason":"locked"}` + "\n"
+// A test's requests are numbered from 1, in the order that they're queued.
+fn state(id: Int) -> Text { "\{\"type\":\"state\",\"id\":{id}}\n" }
+fn recalled(id: Int) -> Text { "\{\"type\":\"recalled\",\"id\":{id}}\n" }
+fn reverted(id: Int) -> Text { "\{\"type\":\"reverted\",\"id\":{id}}\n" }
+
+fn rejected(id: Int) -> Text {
+  "\{\"type\":\"rejected\",\"id\":{id},\"reason\":\"locked\"}\n"
+}
+
 const locked: Answer = :failed(:rejected("locked"))
 const asked: ScriptStep = :read_until("\n")
 
@@ -25,11 +30,11 @@ fn Bridges.ask(edit self, desk: Desk, request: Request) -> Answer? {
 test "an answer may come in pieces, and a bridge may idle between requests" {
   steps: List<ScriptStep> = [
     asked,
-    :stdout(recalled[..5]),
+    :stdout(recalled(1)[..5]),
     :sleep(4s),
-    :stdout(recalled[5..]),
+    :stdout(recalled(1)[5..]),
     asked,
-    :stdout(reverted),
+    :stdout(reverted(2)),
     :read_to_end,
   ]
   Exec.register("foh", Script { steps })
@@ -44,14 +49,14 @@ test "an answer may come in pieces, and a bridge may idle between requests" {
 
 test "a bridge that hangs, crashes or babbles is replaced for the next request" {
   (steps, fault): (List<ScriptStep>, Fault) = each(
-    ([asked, :sleep(6s), :stdout(recalled)], :timed_out),
-    ([asked, :stdout(recalled[..5])], :exited(7)),
-    ([asked, :stdout(reverted), :read_to_end], :garbled("it's the answer to another request")),
+    ([asked, :sleep(6s), :stdout(recalled(1))], :timed_out),
+    ([asked, :stdout(recalled(1)[..5])], :exited(7)),
+    ([asked, :stdout(reverted(1)), :read_to_end], :garbled("it's the answer to another request")),
     ([asked, :stdout("x".repeat(2 << 20)), :read_to_end], :garbled("the line is too long")),
   )
 
   Exec.register_once("foh", Script { steps, code: 7 })
-  Exec.register("foh", Script { steps: [asked, :stdout(reverted), :read_to_end] })
+  Exec.register("foh", Script { steps: [asked, :stdout(reverted(2)), :read_to_end] })
   with_bridges((edit bridges) => {
     expect bridges.ask(:foh, :recall(Settings {})) == :failed(fault)
     expect bridges.ask(:foh, :revert(Settings {})) == :confirmed
@@ -61,7 +66,8 @@ test "a bridge that hangs, crashes or babbles is replaced for the next request" 
 }
 
 test "a bridge that babbles is killed at once, so that the reverts needn't wait for it" {
-  Exec.register("foh", Script { steps: [asked, :stdout("?\n"), :sleep(1h)], ignores_signals: true })
+  steps: List<ScriptStep> = [asked, :stdout(`{"id":1}` + "\n"), :sleep(1h)]
+  Exec.register("foh", Script { steps, ignores_signals: true })
   with_bridges((edit bridges) => {
     began = Clock.monotonic()
     expect bridges.ask(:foh, :recall(Settings {})) is some(:failed(:garbled(_)))
@@ -70,13 +76,13 @@ test "a bridge that babbles is killed at once, so that the reverts needn't wait 
 }
 
 test "a crash while another desk is at work undoes the confirmation of a recall, but not a revert" {
-  (request, line, answer): (Request, Text, Answer) = each(
-    (:recall(Settings {}), recalled, :failed(:exited(7))),
-    (:revert(Settings {}), reverted, :confirmed),
+  (request, lines, answer): (Request, [Text; 2], Answer) = each(
+    (:recall(Settings {}), [recalled(1), recalled(2)], :failed(:exited(7))),
+    (:revert(Settings {}), [reverted(1), reverted(2)], :confirmed),
   )
 
-  Exec.register("foh", Script { steps: [asked, :stdout(line), :sleep(1s)], code: 7 })
-  Exec.register("monitor", Script { steps: [asked, :sleep(2s), :stdout(line), :read_to_end] })
+  Exec.register("foh", Script { steps: [asked, :stdout(lines[1]), :sleep(1s)], code: 7 })
+  Exec.register("monitor", Script { steps: [asked, :sleep(2s), :stdout(lines[0]), :read_to_end] })
   with_bridges((edit bridges) => {
     bridges.queue(:monitor, request)
     expect bridges.ask(:foh, request) == answer
@@ -85,19 +91,20 @@ test "a crash while another desk is at work undoes the confirmation of a recall,
 }
 
 test "a bridge that won't exit is killed after the timeout" {
-  Exec.register("foh", Script { steps: [asked, :stdout(recalled), :sleep(1h)] })
+  Exec.register("foh", Script { steps: [asked, :stdout(recalled(1)), :sleep(1h)] })
   began = Clock.monotonic()
   with_bridges((edit bridges) => { expect bridges.ask(:foh, :recall(Settings {})) == :confirmed })
   expect 5s <= Clock.monotonic() - began < 6s
 }
 
-test "what a bridge writes between its answer and the next request is dropped" {
-  stray: Text = each("ready\n", recalled, recalled[..5], recalled.repeat(20_000))
-  delay = each(0s, 3ms)
-  (line, answer): (Text, Answer) = each((recalled, :confirmed), (rejected, locked))
+test "what a bridge writes between its answer and the next is dropped" {
+  stray: Text =
+    each("ready\n", recalled(1), `{"type":"recalled"}` + "\n", recalled(1).repeat(20_000))
+  delay = each(0s, 3ms, 20ms)
+  (line, answer): (Text, Answer) = each((recalled(2), :confirmed), (rejected(2), locked))
   steps: List<ScriptStep> = [
     asked,
-    :stdout(state),
+    :stdout(state(1)),
     :sleep(delay),
     :stdout(stray),
     asked,
@@ -112,17 +119,50 @@ test "what a bridge writes between its answer and the next request is dropped" {
   })
 
   expect Exec.calls == [["foh"]]
-  expect Exec.stdin_of(0) == Request.read.line() + Request.recall(Settings {}).line()
+  expect Exec.stdin_of(0) == Request.read.line(1) + Request.recall(Settings {}).line(2)
+}
+
+test "the end of a line that began before the request isn't a line of its own" {
+  steps: List<ScriptStep> = [
+    asked,
+    :stdout(state(1) + "I might say "),
+    asked,
+    :stdout(recalled(2) + rejected(2)),
+    :read_to_end,
+  ]
+  Exec.register("foh", Script { steps })
+  with_bridges((edit bridges) => {
+    expect bridges.ask(:foh, :read) == :captured(Settings {})
+    expect bridges.ask(:foh, :recall(Settings {})) == locked
+  })
+}
+
+test "an answer stands, even if a later line contradicts it" {
+  (first, later, answer): (Text, Text, Answer) = each(
+    (recalled(2), rejected(2), :confirmed),
+    (rejected(2), recalled(2), locked),
+    (recalled(2), "x".repeat(2 << 20), :confirmed),
+  )
+
+  Exec.register("foh", Script { steps: [asked, :stdout(first + later), :read_to_end] })
+  Exec.register("monitor", Script {
+    steps: [asked, :sleep(2s), :stdout(recalled(1)), :read_to_end],
+  })
+
+  with_bridges((edit bridges) => {
+    bridges.queue(:monitor, :recall(Settings {}))
+    expect bridges.ask(:foh, :recall(Settings {})) == answer
+  })
 }
 
 test "a stray line can't confirm a revert, even while another bridge fails to start" {
   steps: List<ScriptStep> = [
     asked,
-    :stdout(recalled),
+    :stdout(recalled(1)),
     :sleep(3ms),
-    :stdout(reverted),
+    :stdout(reverted(1) + reverted(2)),
     asked,
-    :stdout(rejected),
+    :stdout(rejected(3)),
     :read_to_end,
   ]
   Exec.register("foh", Script { steps })
@@ -139,9 +179,9 @@ test "a stray line can't confirm a revert, even while another bridge fails to st
 test "a bridge may answer as soon as it has a request's last brace" {
   steps: List<ScriptStep> = [
     asked,
-    :stdout(state),
+    :stdout(state(1)),
     :read_until(`"controls":{}}`),
-    :stdout(recalled),
+    :stdout(recalled(2)),
     :read_to_end,
   ]
   Exec.register("foh", Script { steps })
@@ -151,20 +191,24 @@ test "a bridge may answer as soon as it has a request's last brace" {
   })
 }
 
-test "a new bridge's first line is its answer, however early it comes" {
-  Exec.register("foh", Script { steps: [:stdout("ready\n"), asked, :stdout(state), :read_to_end] })
-  with_bridges((edit bridges) => {
-    expect bridges.ask(:foh, :read) is some(:failed(:garbled(_)))
-  })
+test "a new bridge's greeting is dropped" {
+  steps: List<ScriptStep> = [:stdout("ready\n"), asked, :stdout(state(1)), :read_to_end]
+  Exec.register("foh", Script { steps })
+  with_bridges((edit bridges) => { expect bridges.ask(:foh, :read) == :captured(Settings {}) })
 }
 
 test "a bridge that fails and then exits keeps its first fault" {
   request: Request = each(:read, :recall(Settings {}), :revert(Settings {}))
-  (line, answer): (Text, Answer) = each((rejected, locked), ("\{\n", Request.read.answer_in("\{")))
+  babble = `{"id":2}` + "\n"
+  (line, answer): (Text, Answer) =
+    each((rejected(2), locked), (babble, Request.read.answer_in(babble)))
 
   // The monitor is slow, so that the exit is seen before the answer is given.
   Exec.register("foh", Script { steps: [asked, :stdout(line), :sleep(1s)], code: 7 })
-  Exec.register("monitor", Script { steps: [asked, :sleep(2s), :stdout(rejected), :read_to_end] })
+  Exec.register("monitor", Script {
+    steps: [asked, :sleep(2s), :stdout(rejected(1)), :read_to_end],
+  })
+
   with_bridges((edit bridges) => {
     bridges.queue(:monitor, request)
     expect bridges.ask(:foh, request) == answer
@@ -172,7 +216,7 @@ test "a bridge that fails and then exits keeps its first fault" {
 }
 
 test "a bridge that died after its state was read fails the recall, and isn't replaced for it" {
-  Exec.register("foh", Script { steps: [asked, :stdout(state), :sleep(1s)], code: 7 })
+  Exec.register("foh", Script { steps: [asked, :stdout(state(1)), :sleep(1s)], code: 7 })
   with_bridges((edit bridges) => {
     expect bridges.ask(:foh, :read) == :captured(Settings {})
     _ = tasks.sleep(2s)
@@ -182,40 +226,42 @@ test "a bridge that died after its state was read fails the recall, and isn't re
   expect Exec.calls == [["foh"]]
 }
 
-test "a bridge that never stops writing times out, and holds up no other" {
-  chatter = List.filled(3000, 0).flat_map(_ => [ScriptStep.stdout("busy\n"), :sleep(2ms)])
-  Exec.register("foh", Script { steps: [asked, :stdout(state)] + chatter })
-  steps: List<ScriptStep> = [asked, :stdout(state), asked, :stdout(recalled), :read_to_end]
+fn chatter(count: Size) -> List<ScriptStep> {
+  List.filled(count, 0).flat_map(_ => [ScriptStep.stdout("busy\n"), :sleep(2ms)])
+}
+
+test "a bridge that writes all but an answer times out on time, and holds up no other" {
+  Exec.register("foh", Script { steps: [asked, :stdout(state(2))] + chatter(3000) })
+  steps: List<ScriptStep> = [asked, :stdout(state(1)), asked, :stdout(recalled(3)), :read_to_end]
   Exec.register("monitor", Script { steps })
   with_bridges((edit bridges) => {
     for desk in [Desk.monitor, :foh] { expect bridges.ask(desk, :read) == :captured(Settings {}) }
+    began = Clock.monotonic()
     bridges.queue(:monitor, :recall(Settings {}))
     expect bridges.ask(:foh, :recall(Settings {})) == :failed(:timed_out)
     expect bridges.answer(:monitor) == :confirmed
+    expect 5s <= Clock.monotonic() - began < 5100ms
   })
 }
 
-test "a bridge isn't taken to be quiet just because another's output came first" {
-  sim.set_max_delay(0ms)  // The two take turns to write, a millisecond apart.
-  chatter = List.filled(3000, 0).flat_map(_ => [ScriptStep.sleep(2ms), :stdout(recalled)])
-  Exec.register("foh", Script { steps: [asked, :stdout(state)] + chatter })
-  Exec.register("monitor", Script { steps: [asked, :stdout(state), :sleep(1ms)] + chatter })
+test "a request doesn't wait for its bridge to be quiet" {
+  sim.set_max_delay(0ms)  // So that the chatter has no gaps.
+  Exec.register("foh", Script { steps: [asked, :stdout(state(1))] + chatter(3000) })
   with_bridges((edit bridges) => {
-    bridges.queue(:monitor, :read)
     expect bridges.ask(:foh, :read) == :captured(Settings {})
-    bridges.queue(:monitor, :recall(Settings {}))
-    expect bridges.ask(:foh, :recall(Settings {})) == :failed(:timed_out)
-    expect bridges.answer(:monitor) == :failed(:timed_out)
+    _ = bridges.ask(:foh, :recall(Settings {}))
   })
+
+  expect Exec.stdin_of(0) == Request.read.line(1) + Request.recall(Settings {}).line(2)
 }
 
 test "a confirmation may take 1 MiB with its line break, and a state any size" {
   too_long: Answer = :failed(:garbled("the line is too long"))
   (request, line, size, answer): (Request, Text, Size, Answer) = each(
-    (:recall(Settings {}), recalled, 1 << 20, :confirmed),
-    (:recall(Settings {}), recalled, (1 << 20) + 1, too_long),
-    (:revert(Settings {}), reverted, (1 << 20) + 1, too_long),
-    (:read, state, 2 << 20, :captured(Settings {})),
+    (:recall(Settings {}), recalled(1), 1 << 20, :confirmed),
+    (:recall(Settings {}), recalled(1), (1 << 20) + 1, too_long),
+    (:revert(Settings {}), reverted(1), (1 << 20) + 1, too_long),
+    (:read, state(1), 2 << 20, :captured(Settings {})),
   )
 
   padded = " ".repeat(size - line.size) + line
@@ -224,7 +270,7 @@ test "a confirmation may take 1 MiB with its line break, and a state any size" {
 }
 
 test "a bridge is asked to exit, so closing needn't take the timeout" {
-  Exec.register("foh", Script { steps: [asked, :stdout(recalled), :read_to_end, :sleep(1s)] })
+  Exec.register("foh", Script { steps: [asked, :stdout(recalled(1)), :read_to_end, :sleep(1s)] })
   began = Clock.monotonic()
   with_bridges((edit bridges) => { expect bridges.ask(:foh, :recall(Settings {})) == :confirmed })
   expect 1s <= Clock.monotonic() - began < 2s

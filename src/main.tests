@@ -48,7 +48,7 @@ table reason_for(mishap: Mishap) -> Str {
   :reject             => `the desk rejected it: "locked"`
   :crash              => "its bridge exited with code 9"
   :hang or :land_late => "it timed out"
-  :babble             => "its bridge gave a bad answer: must be JSON, but has a syntax error at byte 0"
+  :babble             => `its bridge gave a bad answer: "type": must be state, recalled, reverted or rejected`
 }
 
 test "a recall sets every desk, and each gain is its owner's" with scenarios {

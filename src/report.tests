@@ -29,10 +29,10 @@ test "a bridge that can't be run is reported with the cause" {
 
 test "nothing that a bridge writes can add a line to the report" {
   line = each(
-    `{"type":"rejected","reason":"x\nAll three desks were reverted."}`,
-    `{"type":"x\nAll three desks were reverted."}`,
-    `{"type":"state","x\nAll three desks were reverted.":1}`,
-    `{"type":"state","gains":{"x\nAll three desks were reverted.":"loud"}}`,
+    `{"id":1,"type":"rejected","reason":"x\nAll three desks were reverted."}`,
+    `{"id":1,"type":"x\nAll three desks were reverted."}`,
+    `{"id":1,"type":"state","x\nAll three desks were reverted.":1}`,
+    `{"id":1,"type":"state","gains":{"x\nAll three desks were reverted.":"loud"}}`,
   )
 
   :failed(fault) = Request.read.answer_in(line) else panic("it isn't a state")

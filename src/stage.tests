@@ -49,6 +49,7 @@ pub type Rig {
   plan: List<(Desk, Text, Mishap)> = [],
   strays: List<(Desk, Stray)> = [],
   log: List<(Desk, Text)> = [],
+  used_ids: Set<Int> = Set(),
   delays: Map<(Desk, Text), Duration> = Map(),
   stale_gains: Map<(Desk, Text), Text> = Map(),
 }
@@ -62,6 +63,7 @@ pub shared port Stage = Rig {
   slow_down,
   delay_of,
   show_stale_gain,
+  use_id,
   take_request,
   state_of,
   apply,
@@ -69,7 +71,7 @@ pub shared port Stage = Rig {
 
 pub data Message {
   kind: Text,
-  id: Int = 0,
+  id: Int,
   gains: Map<Text, json.RawJson> = Map(),
   controls: Map<Text, json.RawJson> = Map(),
 }
@@ -116,6 +118,9 @@ fn Rig.show_stale_gain(edit self, desk: Desk, preamp: Text, gain: Text) {
   @stale_gains[(desk, preamp)] = gain
 }
 
+// Returns false if any bridge has been sent this id before.
+fn Rig.use_id(edit self, id: Int) -> Bool { @used_ids.add(id) }
+
 fn Rig.take_request(edit self, desk: Desk, kind: Str) -> Mishap? {
   @log.push((desk, kind))
   @plan.remove(try @plan.find_where(planned => planned.0 == desk and planned.1 == kind)).2
@@ -133,7 +138,7 @@ fn Rig.state_of(self, desk: Desk) -> Text {
     }
   }
 
-  `{"type":"state","gains":{` + gains.join(",") + `},"controls":{` + controls.join(",") + "}}"
+  `"type":"state","gains":{` + gains.join(",") + `},"controls":{` + controls.join(",") + "}"
 }
 
 fn Rig.apply(edit self, desk: Desk, message: Message) {
@@ -146,6 +151,7 @@ pub fn bridge() -> u8 {
   var input = io.stdin()
   while (input.read_line() catch _ { none }) is some(line) {
     message = json.decode<Message>(line) catch _ { panic("a request is JSON") }
+    expect message.id > 0 and Stage.use_id(message.id)
     mishap = Stage.take_request(desk, message.kind)
     if mishap is :hang or mishap is :land_late {
       if tasks.sleep(if mishap is :hang { 1h } else { 6s }) is not :woke { return 1 }
@@ -153,17 +159,17 @@ pub fn bridge() -> u8 {
 
     if tasks.sleep(Stage.delay_of(desk, message.kind)) is not :woke { return 1 }
     Stage.apply(desk, message)
-    reply: Text = match (mishap, message.kind) {
+    members: Text = match (mishap, message.kind) {
       (some(:crash), _) => return 9
-      (some(:reject), _) => `{"type":"rejected","reason":"locked"}`
-      (some(:babble), _) => "?"
+      (some(:reject), _) => `"type":"rejected","reason":"locked"`
+      (some(:babble), _) => `"type":"?"`
       (_, "read") => Stage.state_of(desk)
-      (_, "recall") => `{"type":"recalled"}`
-      else => `{"type":"reverted"}`
+      (_, "recall") => `"type":"recalled"`
+      else => `"type":"reverted"`
     }
 
     strays = Stage.strays_of(desk, message.id)
-    io.write_stdout("{strays}{reply}\n{strays}") catch _ { return 1 }
+    io.write_stdout("{strays}\{{members},\"id\":{message.id}}\n{strays}") catch _ { return 1 }
   }
 
   _ = Stage.take_request(desk, "exit")

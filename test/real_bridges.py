@@ -34,25 +34,31 @@ def say(line):
     sys.stdout.buffer.flush()
 
 
+def answer(request, line):
+    say(f'{line[:-1]},"id":{request["id"]}}}')
+
+
 def bridge(desk):
     plan = json.loads(os.environ["FOH"]) if desk == "foh" else {}
     for line in sys.stdin:
-        kind = json.loads(line)["type"]
+        request = json.loads(line)
+        kind = request["type"]
         if kind == "read":
             if "stalls_tool" in plan:
                 stall_tool(plan["stalls_tool"])
-            say(json.dumps({"type": "state", "controls": controls(plan.get("controls", 0))}))
+            state = {"type": "state", "controls": controls(plan.get("controls", 0))}
+            answer(request, json.dumps(state))
             if "stray" in plan:
                 write_stray(plan)
             if "chatter" in plan:
                 threading.Thread(target=chatter, args=[plan["chatter"]], daemon=True).start()
         elif kind == "revert":
-            say(REJECTED if is_helper_alive() else '{"type":"reverted"}')
+            answer(request, REJECTED if is_helper_alive() else '{"type":"reverted"}')
         else:
-            recall(plan)
+            recall(request, plan)
 
 
-def recall(plan):
+def recall(request, plan):
     if plan.get("starts_helper"):
         start_helper()
     for number in plan.get("signals", []):
@@ -63,7 +69,7 @@ def recall(plan):
         case "hang":
             time.sleep(60)
         case line:
-            say(line)
+            answer(request, line)
 
 
 def stall_tool(seconds):
