@@ -56,7 +56,8 @@ error.
 Each request's `id` is a positive whole number that no other request in the run has. Members may come
 in any order. The answer is the first line that's a JSON object with that id, and it's a bad answer
 if it isn't one that the table gives for the request. It stands even if a later line contradicts it,
-so `recalled` and then `rejected` is a confirmation. Every other line is dropped.
+so `recalled` and then `rejected` is a confirmation. Every other line is dropped. If a request times
+out after that, the report says `it timed out, and no line had the request's id`.
 
 A bridge that crashes, times out or gives a bad answer is killed, and a new one is started for the
 revert. So a bridge's first request may be a revert.
@@ -97,6 +98,7 @@ That the requests then reach the right bridges, with the same values, is only te
   it was decoded.
 - The first fault is kept. An exit fails the request, unless it's a revert that was already confirmed.
 - A request that has its answer can't time out, and one that has timed out takes no later answer.
+- A timeout's fault tells of dropped lines just if one was dropped while the request waited.
 - After a bad answer or a timeout, the request doesn't end until the bridge has exited.
 
 Splitting output into lines, finding the id in a line, and passing each line to the right desk's

@@ -238,9 +238,25 @@ test "a bridge that writes all but an answer times out on time, and holds up no 
     for desk in [Desk.monitor, :foh] { expect bridges.ask(desk, :read) == :captured(Settings {}) }
     began = Clock.monotonic()
     bridges.queue(:monitor, :recall(Settings {}))
-    expect bridges.ask(:foh, :recall(Settings {})) == :failed(:timed_out)
+    expect bridges.ask(:foh, :recall(Settings {})) == :failed(:only_strays)
     expect bridges.answer(:monitor) == :confirmed
     expect 5s <= Clock.monotonic() - began < 5100ms
+  })
+}
+
+test "a timeout only speaks of lines that were dropped while its request waited" {
+  (early, late, fault): (Text, Text, Fault) = each(
+    ("ready\n", "", :timed_out),
+    ("", "unfinished", :timed_out),
+    ("", "\n", :only_strays),
+    ("rea", "dy\n", :only_strays),
+  )
+
+  steps: List<ScriptStep> = [asked, :stdout(state(1) + early), asked, :stdout(late), :sleep(1h)]
+  Exec.register("foh", Script { steps })
+  with_bridges((edit bridges) => {
+    expect bridges.ask(:foh, :read) == :captured(Settings {})
+    expect bridges.ask(:foh, :recall(Settings {})) == :failed(fault)
   })
 }
 

@@ -62,6 +62,7 @@ pub spec fn Settings.covers(self, other: Settings) -> Bool {
 pub type Fault =
   | rejected(reason: Text)
   | timed_out
+  | only_strays  // It timed out, and its bridge wrote lines that lacked the request's id.
   | exited(code: Int)
   | killed(signal: Int)
   | unreported(setting: Text)  // Its state lacks something that the recall would set.

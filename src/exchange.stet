@@ -34,7 +34,7 @@ pub type Exchange { pub readonly id: Id, request: Request, pub readonly progress
 
 pub type Progress =
   | unsent
-  | awaited
+  | awaited(has_strays: Bool)  // True once a line has been dropped.
   | dying(Fault)  // It misbehaved or timed out, and has to be gone before it's replaced.
   | done(Answer)
 
@@ -51,8 +51,9 @@ pub fn Exchange.new(id: Id, take request: Request) -> Exchange {
 // Returns the line to send to the bridge.
 pub fn Exchange.begin(edit self) -> Text {
   proved require @progress is :unsent
+  claim @progress is :awaited(false)
 
-  @progress = :awaited
+  @progress = :awaited(has_strays: false)
   @request.line(@id)
 }
 
@@ -64,9 +65,16 @@ pub fn Exchange.max_line_bytes(self) -> Size {
 pub fn Exchange.receive(edit self, line: Line) -> Bool {
   // The answer is the first line that has the request's id, unless one is too long before that.
   claim result
-    == (old @progress is :awaited
+    == (old @progress is :awaited(_)
       and (line is :too_long or line is :whole(bytes) and has_id(bytes, @id)))
-  claim if result { @progress is :dying(_) | :done(_) } else { identical(self, old self) }
+  claim if result {
+    @progress is :dying(_) | :done(_)
+  } else if old @progress is :awaited(_) {
+    @progress is :awaited(true)
+  } else {
+    identical(self, old self)
+  }
+
   claim if result and @progress.is_success() {
     any Request.answer_in(request, judged) returned answer {
       identical(request, @request)
@@ -79,10 +87,13 @@ pub fn Exchange.receive(edit self, line: Line) -> Bool {
 
   claim if result and @progress.fault() is some(:garbled(_)) { @progress is :dying(_) }
 
-  if @progress is not :awaited { return false }
+  if @progress is not :awaited(_) { return false }
   answer: Answer = match line {
     :whole(bytes) if has_id(bytes, @id) => @request.answer_in(bytes)
-    :whole(_) => return false
+    :whole(_) => {
+      @progress = :awaited(has_strays: true)
+      return false
+    }
     :too_long => :failed(:garbled("the line is too long"))
   }
 
@@ -94,10 +105,18 @@ pub fn Exchange.receive(edit self, line: Line) -> Bool {
 pub fn Exchange.time_out(edit self) -> Bool {
   // A request that was answered doesn't time out, and one that times out takes no later answer.
   claim result == (old @progress is not (:dying(_) | :done(_)))
-  claim if result { @progress is :dying(:timed_out) } else { identical(self, old self) }
+  claim if result {
+    @progress is :dying(:timed_out | :only_strays)
+  } else {
+    identical(self, old self)
+  }
+
+  claim if result {
+    (@progress is :dying(:only_strays)) == (old @progress is :awaited(true))
+  }
 
   if @progress is :dying(_) | :done(_) { return false }
-  @progress = :dying(:timed_out)
+  @progress = :dying(if @progress is :awaited(true) { :only_strays } else { :timed_out })
   true
 }
 
@@ -112,7 +131,7 @@ pub fn Exchange.note_exit(edit self, status: exec.ExitStatus) {
     :done(_) if @request is :revert(_) => return  // The desk is restored all the same.
 
     // A crash fails a read or a recall even after its answer, while other desks are still at work.
-    :unsent | :awaited | :done(_) => fault_for(status)
+    :unsent | :awaited(_) | :done(_) => fault_for(status)
   }
 
   @progress = :done(:failed(fault))

@@ -44,6 +44,7 @@ fn reason(fault: Fault) -> Text {
   match fault {
     :rejected(why) => "the desk rejected it: {json.quote(why)}"
     :timed_out => "it timed out"
+    :only_strays => "it timed out, and no line had the request's id"
     :exited(code) => "its bridge exited with code {code}"
     :killed(signal) => "its bridge was killed by signal {signal}"
     :unreported(name) => "its state has no {json.quote(name)}, so that couldn't be reverted"

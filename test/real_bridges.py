@@ -18,6 +18,7 @@ DESKS = ["foh", "monitor", "broadcast"]
 CONFIRMED = "All three desks confirmed the snapshot.\n"
 REVERTED = "All three desks were reverted.\n"
 REFUSAL = 'foh: recall failed: the desk rejected it: "locked"\n'
+NO_ID = "foh: recall failed: it timed out, and no line had the request's id\n"
 RECALLED = '{"type":"recalled"}'
 REJECTED = '{"type":"rejected","reason":"locked"}'
 
@@ -146,6 +147,7 @@ def test_a_stray_line_is_no_answer_even_after_the_request():
     expect({**plan, "stray": RECALLED, "recall": REJECTED}, 1, "", REFUSAL + REVERTED)
     expect({**plan, "stray": "ready"}, 0, CONFIRMED, "")
     expect({"chatter": "meter"}, 0, CONFIRMED, "")
+    expect({"chatter": RECALLED, "recall": "hang"}, 1, "", NO_ID + REVERTED, timeout="3s")
 
 
 def test_a_helper_is_gone_before_any_revert():
