@@ -32,6 +32,7 @@
 - Values pass through as they were written, so no number is rounded. A gain's range is for its desk
   to judge.
 - If the tool itself is held up, at most 100 ms of each delay counts toward a bridge's timeout.
+  Time that it spends dropping lines counts in full, for every desk.
 - The reverts go out once every desk has answered its recall or failed, so no recall overlaps them.
 - A bridge that exits after confirming a recall, while another desk is still at work, fails it.
 - A revert that isn't confirmed is sent once more, to that desk alone. If it's confirmed then,

@@ -10,7 +10,8 @@ import ./protocol { Answer, Request }
 import ./recall { Desks }
 
 // If a round of waiting and reading takes longer, we were held up, as by decoding a huge state. No
-// bridge could get its answer to us meanwhile, so the rest doesn't count toward the timeout.
+// bridge could get its answer to us meanwhile, so the rest doesn't count toward the timeout. Time
+// spent dropping lines always counts, or a bridge could put off every timeout by writing huge ones.
 const max_round_time = 100ms
 
 pub type Bridges {
@@ -96,7 +97,7 @@ fn Bridges.answer(edit self, desk: Desk) -> Answer? {
   while @is_busy() {
     if tasks.is_canceled() { return none }
     @running.wait()
-    @handle_events()
+    _ = @handle_events()
   }
 
   :done(answer) = @exchanges.get(desk)?.progress else panic("the desk was sent a request")
@@ -114,9 +115,9 @@ fn Bridges.listen(edit self) {
   while @is_busy() and not tasks.is_canceled() {
     round_began = Clock.monotonic()
     tasks.limit_waits(min(max_round_time / 2, time_left), () => @running.wait())
-    @handle_events()
+    dropping_time = @handle_events()
     if time_left <= 0s { return }  // That was a last look, for what came just in time.
-    time_left -= min(Clock.monotonic() - round_began, max_round_time)
+    time_left -= min(Clock.monotonic() - round_began, max_round_time + dropping_time)
   }
 }
 
@@ -125,14 +126,18 @@ fn Bridges.stop_if_unanswered(edit self, desk: Desk) {
   if exchange.time_out() { @running.stop(desk) }
 }
 
-fn Bridges.handle_events(edit self) {
+// Returns the time that was spent dropping lines.
+fn Bridges.handle_events(edit self) -> Duration {
+  var dropping_time = 0s
   while @running.next() is some(event) {
     match event {
-      :output(desk, bytes) => @receive(desk, bytes)
+      :output(desk, bytes) => dropping_time += @receive(desk, bytes)
       :exited(desk, run) => @note_exit(desk, run.status)
       :error(_, _) | :writable(_) => {}
     }
   }
+
+  dropping_time
 }
 
 fn Bridges.begin_if_unsent(edit self, desk: Desk) {
@@ -160,13 +165,22 @@ fn start(command: Command) -> exec.StartResult {
   exec.start(command, options)
 }
 
-fn Bridges.receive(edit self, desk: Desk, bytes: [u8]) {
+// Returns the time that was spent dropping lines.
+fn Bridges.receive(edit self, desk: Desk, bytes: [u8]) -> Duration {
   edit buffer = @output.get(desk) else panic("the bridge was started")
   edit exchange = @exchanges.get(desk) else panic("a bridge only starts for a request")
+  var dropping_time = 0s
   for piece in bytes.split_inclusive('\n') {
     line = buffer.add(piece, exchange.max_line_bytes()) else continue
-    if exchange.receive(line) and exchange.progress is :dying(_) { @running.stop(desk) }
+    began = Clock.monotonic()
+    if not exchange.receive(line) {
+      dropping_time += Clock.monotonic() - began
+    } else if exchange.progress is :dying(_) {
+      @running.stop(desk)
+    }
   }
+
+  dropping_time
 }
 
 fn Bridges.note_exit(edit self, desk: Desk, status: exec.ExitStatus) {

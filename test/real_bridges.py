@@ -17,8 +17,9 @@ import time
 DESKS = ["foh", "monitor", "broadcast"]
 CONFIRMED = "All three desks confirmed the snapshot.\n"
 REVERTED = "All three desks were reverted.\n"
+UNCHANGED = "No desk was changed.\n"
 REFUSAL = 'foh: recall failed: the desk rejected it: "locked"\n'
-NO_ID = "foh: recall failed: it timed out, and no line had the request's id\n"
+NO_ID = "it timed out, and no line had the request's id\n"
 RECALLED = '{"type":"recalled"}'
 REJECTED = '{"type":"rejected","reason":"locked"}'
 
@@ -47,6 +48,8 @@ def bridge(desk):
         if kind == "read":
             if "stalls_tool" in plan:
                 stall_tool(plan["stalls_tool"])
+            if plan.get("floods"):
+                flood()
             state = {"type": "state", "controls": controls(plan.get("controls", 0))}
             answer(request, json.dumps(state))
             if "stray" in plan:
@@ -117,6 +120,13 @@ def chatter(line):
         time.sleep(0.002)
 
 
+def flood():
+    """Writes lines that are quick to send, and slow to search for an id."""
+    line = b"[" + b"1," * (30 << 20) + b"1]\n"
+    while True:
+        sys.stdout.buffer.write(line)
+
+
 def expect(plan, exit_code, stdout, stderr, timeout="60s"):
     foh = {"controls": controls(plan.get("controls", 0))}
     with open("show.json", "w") as file:
@@ -147,7 +157,14 @@ def test_a_stray_line_is_no_answer_even_after_the_request():
     expect({**plan, "stray": RECALLED, "recall": REJECTED}, 1, "", REFUSAL + REVERTED)
     expect({**plan, "stray": "ready"}, 0, CONFIRMED, "")
     expect({"chatter": "meter"}, 0, CONFIRMED, "")
-    expect({"chatter": RECALLED, "recall": "hang"}, 1, "", NO_ID + REVERTED, timeout="3s")
+    report = f"foh: recall failed: {NO_ID}{REVERTED}"
+    expect({"chatter": RECALLED, "recall": "hang"}, 1, "", report, timeout="3s")
+
+
+def test_huge_stray_lines_dont_put_off_a_timeout():
+    began = time.monotonic()
+    expect({"floods": True}, 1, "", f"foh: capture failed: {NO_ID}{UNCHANGED}", timeout="5s")
+    assert time.monotonic() - began < 10
 
 
 def test_a_helper_is_gone_before_any_revert():
@@ -186,6 +203,7 @@ if len(sys.argv) > 1:
 else:
     test_stray_lines_are_dropped()
     test_a_stray_line_is_no_answer_even_after_the_request()
+    test_huge_stray_lines_dont_put_off_a_timeout()
     test_a_helper_is_gone_before_any_revert()
     test_a_helper_is_gone_at_the_end()
     test_signals_stop_neither_the_tool_nor_a_bridge()
