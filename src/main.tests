@@ -11,6 +11,7 @@ import ./stage { Mishap, Mix, Rig, Stage, Stray, soundcheck_mix }
 with Stage = Rig.new()
 
 const arguments = "show.json --foh bridge --monitor bridge --broadcast bridge"
+const canceled = "The recall was canceled.\nNo desk was changed.\n"
 
 fn with_show(story: fn()) {
   scenarios.run(
@@ -303,6 +304,18 @@ test "a signal can't leave the desks half recalled" with scenarios {
     expect process.wait_for_exit(1m) == 1
     expect process.stderr()
       == "monitor: recall failed: it timed out\nAll three desks were reverted.\n"
+    expect Stage.heard() == soundcheck_mix()
+  })
+}
+
+test "Ctrl-C cancels a recall while the states are being read" with scenarios {
+  with_show(() => {
+    Stage.slow_down(:monitor, "read", 4s)
+    process = start_command(arguments)
+    wait(1s)
+    process.signal(:int)
+    expect process.wait_for_exit(1m) == 1
+    expect process.stderr() == canceled
     expect Stage.heard() == soundcheck_mix()
   })
 }
