@@ -173,5 +173,6 @@ pub fn bridge() -> u8 {
   }
 
   _ = Stage.take_request(desk, "exit")
+  _ = tasks.sleep(Stage.delay_of(desk, "exit"))
   0
 }
