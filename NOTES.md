@@ -2,8 +2,6 @@
 
 ## Open questions about the spec
 
-- **Should Ctrl-C cancel a recall that hasn't been sent yet?** Today it's ignored while the states
-  are read too, and the recall goes ahead. It could stop there, with no desk changed.
 - **Should a second recall be refused while one is running?** Today nothing stops it, and both can
   exit with 0 and leave the desks on different snapshots. A lock would need a place that all share.
 - **Should the captured states be saved?** Today a tool that's killed reverts nothing. A file would
@@ -23,6 +21,7 @@
 5. The report never says that a desk is recalled or restored unless it confirmed that, and it names
    each desk that failed, and why.
 6. Only a line with a request's own id answers it.
+7. A canceled run has changed no desk.
 
 ## Other rules
 
@@ -43,7 +42,7 @@
 - An id has to be repeated as it was sent, so a line with `4.0` or `"4"` for 4 is dropped.
 - A line ends only at its line break. If a bridge leaves one unfinished, its next answer is part of
   that line, and so is dropped.
-- Once the snapshot is read, Ctrl-C, Ctrl-Z and every other signal that can be caught are ignored
-  until the run ends.
+- After a failed capture is reported, the bridges get their usual time to exit. A cancel ends that
+  wait, and adds its two lines to the report.
 - Success is reported on standard output, and a failure on standard error. If standard output can't
   be written, the success goes to standard error too. A lost report never changes the exit code.

@@ -23,15 +23,21 @@ every desk is sent the state that it had before, and the report says which desk 
 | Exit code | Meaning |
 |-|-|
 | 0 | All three desks confirmed the snapshot. |
-| 1 | The recall failed. Either no desk was changed, or all three confirmed their reverts. |
+| 1 | The recall failed or was canceled. Either no desk was changed, or all three confirmed their reverts. |
 | 2 | The command line or the snapshot is wrong, or can't be read. No bridge was started. |
 | 3 | The recall failed and a desk didn't confirm its revert, so check that desk by hand. |
 | Any other | The tool itself crashed or was killed. If it was recalling, check every desk by hand. |
 
 A recall's exit code is the same even if its report can't be written.
 
-Run one recall at a time. Ctrl-C and Ctrl-Z don't stop one. The captured states are only in memory,
-so nothing is reverted if the tool itself crashes, gets SIGKILL or loses power.
+Until the first recall is sent, Ctrl-C (SIGINT) or SIGTERM cancels the run. The bridges are killed,
+and the report names any desk that had already failed and ends with `The recall was canceled.` and
+`No desk was changed.` From then on both are ignored. Ctrl-Z and every other signal that can be caught
+are ignored from the moment that the snapshot is accepted.
+
+Run one recall at a time, since two at once can both succeed and leave the desks on different
+snapshots. The captured states are only in memory, so nothing is reverted if the tool itself crashes,
+gets SIGKILL or loses power.
 
 ## A snapshot
 
@@ -78,7 +84,9 @@ it and each gain has an owner. Decoding the JSON is only tested.
 - No recall is sent until all three states are captured, and it sets nothing that its desk's state
   lacks.
 - Either all three desks confirm, or no recall is sent, or all three are sent a revert. It only gives
-  up if a desk failed, or didn't report something that it would set.
+  up if it's canceled, or a desk failed or didn't report something that it would set.
+- A run that's reported as canceled has sent no recall or revert. The last look for a cancel comes
+  after the recalls are made ready, and none is sent if it finds one.
 - A revert holds exactly what was read from that desk before any recall, less the gains that the
   states disagree on and that it doesn't own. So it never sends a preamp that has an owner any gain
   but the one that the owner reported.
@@ -87,7 +95,8 @@ it and each gain has an owner. Decoding the JSON is only tested.
 - The outcome blames just the desks that failed, each with its own fault. For a revert, that's how
   its last try ended.
 
-That the requests then reach the right bridges, with the same values, is only tested.
+That the requests then reach the right bridges, with the same values, is only tested. So is turning a
+signal into a cancel.
 
 **A bridge's answer.** These hold of each request, whatever its bridge writes and however it ends:
 
@@ -99,7 +108,8 @@ That the requests then reach the right bridges, with the same values, is only te
 - The first fault is kept. An exit fails the request, unless it's a revert that was already confirmed.
 - A request that has its answer can't time out, and one that has timed out takes no later answer.
 - A timeout's fault tells of dropped lines just if one was dropped while the request waited.
-- After a bad answer or a timeout, the request doesn't end until the bridge has exited.
+- After a bad answer or a timeout, the request doesn't end until the bridge has exited, unless the
+  run is canceled.
 
 Splitting output into lines, finding the id in a line, and passing each line to the right desk's
 request are only tested.

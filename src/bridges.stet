@@ -5,6 +5,7 @@ import system
 import tasks
 import ./desk { Desk, Fault, PerDesk, Settings }
 import ./exchange { Exchange }
+import ./interrupts { Interrupts }
 import ./lines { LineBuffer }
 import ./protocol { Answer, Request }
 import ./recall { Desks }
@@ -14,15 +15,27 @@ import ./recall { Desks }
 // spent dropping lines always counts, or a bridge could put off every timeout by writing huge ones.
 const max_round_time = 100ms
 
+// The longest that a wait goes on before we look for a signal.
+const max_wait = max_round_time / 2
+
+type Phase = before_recall | canceled | recalling
+
 pub type Bridges {
   commands: PerDesk<Command>,
   timeout: Duration,
+  phase: Phase = :before_recall,
   running: Children<Desk>,
-  output: Map<Desk, LineBuffer>,   // Of each desk's latest bridge.
-  exchanges: Map<Desk, Exchange>,  // The latest with each desk.
+  output: Map<Desk, LineBuffer>,          // Of each desk's latest bridge.
+  exchanges: Map<Desk, Exchange>,         // The latest with each desk.
+  prepared: Map<Desk, Exchange> = Map(),  // Recalls that mustn't be sent yet.
   last_id: Size,
 }
   claim every method { @last_id >= old @last_id }
+
+  // From the first recall on, no signal cuts a wait short.
+  claim every method {
+    if old @phase is :recalling { @phase is :recalling }
+  }
 
 // `timeout` is how long a bridge has for each answer. A bridge starts when it's first needed.
 pub fn Bridges.new(take commands: PerDesk<Command>, timeout: Duration) -> Bridges {
@@ -32,15 +45,24 @@ pub fn Bridges.new(take commands: PerDesk<Command>, timeout: Duration) -> Bridge
 
 pub Bridges is Desks {
   fn request_state(edit self, desk: Desk) { @queue(desk, :read) }
-  fn recall(edit self, desk: Desk, settings: Settings) { @queue(desk, :recall(settings)) }
+  fn is_canceled(edit self) -> Desks.is_canceled { :ok(@check_for_cancel()) }
   fn revert(edit self, desk: Desk, settings: Settings) { @queue(desk, :revert(settings)) }
+
+  fn prepare_recall(edit self, desk: Desk, settings: Settings) {
+    @prepared[desk] = @new_exchange(:recall(settings))
+  }
+
+  fn recall(edit self, desk: Desk) {
+    @phase = :recalling
+    @exchanges[desk] = @prepared.swap_remove(desk) else panic("the recall was prepared")
+  }
 
   fn state(edit self, desk: Desk) -> Desks.state {
     claim if result is :captured(state) {
       @exchanges.get(desk)?.progress is some(:done(:captured(kept))) and identical(state, kept)
     }
 
-    match @answer(desk) else return :canceled {
+    match @answer(desk) else return :unanswered {
       :captured(settings) => :captured(settings)
       :failed(fault) => :failed(fault)
       :confirmed => panic("the latest request was for the state")
@@ -58,6 +80,20 @@ pub Bridges is Desks {
   }
 }
 
+// Returns true if the run was interrupted, and no recall had been sent by then.
+pub fn Bridges.check_for_cancel(edit self) -> Bool {
+  if @phase is :before_recall {
+    match Interrupts.poll() {
+      :interrupted => @phase = :canceled
+      :quiet | :timed_out | :canceled | :malformed => {}
+    }
+  }
+
+  @phase is :canceled
+}
+
+pub fn Bridges.kill(edit self) { @running.stop_all() }
+
 // Closes each bridge's input, which asks it to exit, and kills any that outstays the timeout.
 pub fn Bridges.close(edit self) {
   for desk in Desk.all {
@@ -66,42 +102,50 @@ pub fn Bridges.close(edit self) {
   }
 
   while not @running.is_empty() and not tasks.is_canceled() {
-    @running.wait()
+    if @check_for_cancel() { return @kill() }
+    tasks.limit_waits(max_wait, () => @running.wait())
     while @running.next() is not none {}
   }
 }
 
 fn Bridges.queue(edit self, desk: Desk, take request: Request) {
-  // Each request's id is greater than all before it.
-  claim @exchanges.get(desk)?.id == @last_id and @last_id > old @last_id
-
-  @last_id += 1
-  @exchanges[desk] = Exchange.new(@last_id, request)
+  @exchanges[desk] = @new_exchange(request)
 }
 
-// Runs all the exchanges to their end, and returns this desk's answer, or none if it's canceled.
+fn Bridges.new_exchange(edit self, take request: Request) -> Exchange {
+  // Each request's id is greater than all before it.
+  claim result.id == @last_id and @last_id > old @last_id
+
+  @last_id += 1
+  Exchange.new(@last_id, request)
+}
+
+// Runs all the exchanges to their end, and returns this desk's answer. A cancel ends that early,
+// and then the answer is none if the desk has yet to answer or fail.
 fn Bridges.answer(edit self, desk: Desk) -> Answer? {
   // No desk is still at work, so a recall can't overlap the reverts that may come next.
-  claim if result is not none {
+  claim if result is not none and @phase is not :canceled {
     every _, exchange in @exchanges { exchange.progress is :done(_) }
   }
 
   // The answer is that of this desk's latest request.
   claim if result is some(given) {
-    @exchanges.get(desk)?.progress is some(:done(kept)) and identical(given, kept)
+    @exchanges.get(desk) is some(exchange) and identical(exchange.answer(), some(given))
   }
 
   for other in Desk.all { @begin_if_unsent(other) }
   @listen()
-  for other in Desk.all { @stop_if_unanswered(other) }
-  while @is_busy() {
-    if tasks.is_canceled() { return none }
-    @running.wait()
-    _ = @handle_events()
+  if @phase is not :canceled {
+    for other in Desk.all { @stop_if_unanswered(other) }
+    while @is_busy() {
+      if tasks.is_canceled() { return none }
+      @running.wait()
+      _ = @handle_events()
+    }
   }
 
-  :done(answer) = @exchanges.get(desk)?.progress else panic("the desk was sent a request")
-  copy answer
+  exchange = @exchanges.get(desk) else panic("the desk was sent a request")
+  exchange.answer()
 }
 
 fn Bridges.is_busy(self) -> Bool {
@@ -114,7 +158,8 @@ fn Bridges.listen(edit self) {
   var time_left = @timeout
   while @is_busy() and not tasks.is_canceled() {
     round_began = Clock.monotonic()
-    tasks.limit_waits(min(max_round_time / 2, time_left), () => @running.wait())
+    if @check_for_cancel() { time_left = 0s }
+    tasks.limit_waits(min(max_wait, time_left), () => @running.wait())
     dropping_time = @handle_events()
     if time_left <= 0s { return }  // That was a last look, for what came just in time.
     time_left -= min(Clock.monotonic() - round_began, max_round_time + dropping_time)
@@ -142,7 +187,7 @@ fn Bridges.handle_events(edit self) -> Duration {
 
 fn Bridges.begin_if_unsent(edit self, desk: Desk) {
   edit exchange = @exchanges.get(desk) else return
-  if exchange.progress is not :unsent { return }
+  if exchange.progress is not :unsent(_) { return }
   if not @running.has(desk) {
     _ = @running.add(desk, start(@commands.at(desk)))
     @output[desk] = LineBuffer.new()

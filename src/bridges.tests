@@ -2,7 +2,13 @@ import exec { FakeExec, FakeStreams, Script, ScriptStep, Scripts }
 import sim
 import ./desk { Fault }
 
-with Exec, Scripts = FakeExec.new(), Net = FakeStreams.new()
+type NoInterrupts {}
+
+NoInterrupts is Interrupts {
+  fn poll(self) -> Interrupts.poll { :quiet }
+}
+
+with Exec, Scripts = FakeExec.new(), Net = FakeStreams.new(), Interrupts = NoInterrupts {}
 
 // A test's requests are numbered from 1, in the order that they're queued.
 fn state(id: Int) -> Text { "\{\"type\":\"state\",\"id\":{id}}\n" }
@@ -290,4 +296,17 @@ test "a bridge is asked to exit, so closing needn't take the timeout" {
   began = Clock.monotonic()
   with_bridges((edit bridges) => { expect bridges.ask(:foh, :recall(Settings {})) == :confirmed })
   expect 1s <= Clock.monotonic() - began < 2s
+}
+
+test "a signal after the last state still cancels, and the prepared recall isn't sent" {
+  Exec.register("foh", Script { steps: [asked, :stdout(state(1)), :read_to_end] })
+  with_bridges((edit bridges) => {
+    expect bridges.ask(:foh, :read) == :captured(Settings {})
+    bridges.prepare_recall(:foh, Settings {})
+    expect not bridges.check_for_cancel()
+    Interrupts.poll.answer_next(:interrupted)
+    expect bridges.check_for_cancel()
+  })
+
+  expect Exec.stdin_of(0) == Request.read.line(1)
 }

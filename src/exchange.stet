@@ -33,7 +33,7 @@ pub type Exchange { pub readonly id: Id, request: Request, pub readonly progress
   }
 
 pub type Progress =
-  | unsent
+  | unsent(line: Text)
   | awaited(has_strays: Bool)  // True once a line has been dropped.
   | dying(Fault)  // It misbehaved or timed out, and has to be gone before it's replaced.
   | done(Answer)
@@ -45,16 +45,26 @@ pub spec fn Progress.fault(self) -> Fault? {
 }
 
 pub fn Exchange.new(id: Id, take request: Request) -> Exchange {
-  Exchange { id, request, progress: :unsent }
+  line = request.line(id)
+  Exchange { id, request, progress: :unsent(line) }
 }
 
 // Returns the line to send to the bridge.
 pub fn Exchange.begin(edit self) -> Text {
-  proved require @progress is :unsent
+  proved require @progress is :unsent(_)
   claim @progress is :awaited(false)
 
-  @progress = :awaited(has_strays: false)
-  @request.line(@id)
+  :unsent(line) = replace(edit @progress, :awaited(has_strays: false)) else panic("it's unsent")
+  line
+}
+
+// Returns the answer or the fault if there is one yet, without waiting for a bridge to be gone.
+pub fn Exchange.answer(self) -> Answer? {
+  match @progress {
+    :unsent(_) | :awaited(_) => none
+    :dying(fault) => :failed(fault)
+    :done(answer) => copy answer
+  }
 }
 
 pub fn Exchange.max_line_bytes(self) -> Size {
@@ -131,7 +141,7 @@ pub fn Exchange.note_exit(edit self, status: exec.ExitStatus) {
     :done(_) if @request is :revert(_) => return  // The desk is restored all the same.
 
     // A crash fails a read or a recall even after its answer, while other desks are still at work.
-    :unsent | :awaited(_) | :done(_) => fault_for(status)
+    :unsent(_) | :awaited(_) | :done(_) => fault_for(status)
   }
 
   @progress = :done(:failed(fault))

@@ -9,6 +9,7 @@ import system
 import unix
 import ./bridges { Bridges }
 import ./desk { PerDesk }
+import ./interrupts { Interrupts, StopSignals }
 import ./recall { Desks }
 import ./report
 import ./snapshot
@@ -60,9 +61,11 @@ fn main() -> u8 {
   }
 
   // To stop or pause halfway would leave the desks in disagreement, and the timeout bounds every
-  // wait. So signals go to a queue that nothing reads.
+  // wait. So signals go to a queue, which is only read until the first recall is sent.
   catchable = unix.SignalKind.all.filter(signal => signal.can_be_received)
-  sockets.receive_signals(catchable, _ => recall_and_report(show, options))
+  sockets.receive_signals(catchable, queue => {
+    with Interrupts = StopSignals { queue } { recall_and_report(show, options) }
+  })
 }
 
 fn recall_and_report(show: snapshot.Snapshot, options: Options) -> u8 {
@@ -70,13 +73,18 @@ fn recall_and_report(show: snapshot.Snapshot, options: Options) -> u8 {
 
   var desks = Bridges.new(bridge_commands(options), options.timeout)
   outcome = with Desks = edit desks { recall.run(show) }
+
+  // First, so that the report is the last thing written.
+  if outcome is :canceled(_) { desks.kill() }
   if outcome is :recalled {
     print_success(report.text(outcome))
   } else {
     io.print_error(report.text(outcome))
   }
 
+  // No recall follows a failed capture, so the wait for the bridges to exit can be canceled too.
   desks.close()
+  if outcome is :not_captured(_) and desks.check_for_cancel() { io.print_error(report.canceled) }
   report.exit_code(outcome)
 }
 

@@ -3,17 +3,22 @@ import ./desk { Desk, Fault, PerDesk, Settings }
 import ./snapshot { Snapshot }
 
 // Requests don't wait, so the desks work on theirs at the same time. `state` and `confirmation`
-// give the answer to a desk's latest request, once every desk has answered or failed.
+// give the answer to a desk's latest request, once every desk has answered or failed. If the run is
+// canceled first, `state` returns at once, with :unanswered for a desk that has done neither.
 pub port Desks {
   request_state(desk: Desk)
-  recall(desk: Desk, settings: Settings)
+  prepare_recall(desk: Desk, settings: Settings)  // This sends nothing, but may take a while.
+  is_canceled() within forever -> Bool
+  recall(desk: Desk)
   revert(desk: Desk, settings: Settings)
-  state(desk: Desk) within forever -> captured(Settings) | failed(Fault)
+  state(desk: Desk) within forever -> captured(Settings) | failed(Fault) | unanswered
   confirmation(desk: Desk) within forever -> confirmed | failed(Fault)
 }
 
 // None stands for a desk that did as it was asked.
 pub type Faults = PerDesk<Fault?>
+
+const no_faults: Faults = PerDesk { foh: none, monitor: none, broadcast: none }
 
 pub fn is_clear(faults: Faults) -> Bool {
   claim result == every desk: Desk { faults.at(desk) is none }
@@ -21,7 +26,11 @@ pub fn is_clear(faults: Faults) -> Bool {
   faults.foh is none and faults.monitor is none and faults.broadcast is none
 }
 
-pub type Outcome = recalled | not_captured(Faults) | reverted(recall: Faults, revert: Faults)
+pub type Outcome =
+  | recalled
+  | not_captured(Faults)
+  | canceled(capture: Faults)
+  | reverted(recall: Faults, revert: Faults)
 
 // A recall that the desks have been sent. It has to end in `commit` or `revert`.
 unique type Started { captured: PerDesk<Settings> } must finish
@@ -30,10 +39,11 @@ pub fn run(snapshot: Snapshot) -> Outcome {
   proved require snapshot.has_owners_gains()
 
   // A desk is only ever sent its own part of the snapshot.
-  claim before Desks.recall(desk, part) { identical(part, snapshot.part_for(desk)) }
+  claim before Desks.prepare_recall(desk, part) { identical(part, snapshot.part_for(desk)) }
+  claim before Desks.recall(desk) { Desks.prepare_recall(desk) called }
 
   // All three states are captured before any recall, and none is read after one.
-  claim before Desks.recall(_, _) {
+  claim before Desks.recall(_) {
     every desk: Desk { Desks.state(desk) returned :captured(_) }
   }
 
@@ -47,7 +57,7 @@ pub fn run(snapshot: Snapshot) -> Outcome {
       and identical(settings, snapshot.revert_for(desk, PerDesk { foh, monitor, broadcast }))
   }
 
-  claim before Desks.recall(desk, part) {
+  claim before Desks.prepare_recall(desk, part) {
     any Desks.state(asked) returned :captured(state) { asked == desk and state.covers(part) }
   }
 
@@ -62,12 +72,22 @@ pub fn run(snapshot: Snapshot) -> Outcome {
     }
   }
 
+  // A cancel stops the recall, even if it comes while the recalls are being prepared.
+  claim before Desks.recall(_) {
+    not (Desks.is_canceled returned :ok(true))
+      and after Desks.prepare_recall(_, _) returned _ { Desks.is_canceled returned :ok(false) }
+  }
+
+  claim (result is :canceled(_))
+    == (Desks.state returned :unanswered
+      or any Desks.is_canceled() returned answer { answer is not :ok(false) })
+
   // No recall can undo a revert.
-  claim before Desks.recall(_, _) { Desks.revert never called }
+  claim before Desks.recall(_) { Desks.revert never called }
 
   // Only a confirmation that follows the recall counts.
   claim if result is :recalled {
-    after Desks.recall(desk, _) returned _ { Desks.confirmation(desk) returned :confirmed }
+    after Desks.recall(desk) returned _ { Desks.confirmation(desk) returned :confirmed }
   }
 
   // A desk only counts as restored if it confirmed after its latest revert.
@@ -82,20 +102,20 @@ pub fn run(snapshot: Snapshot) -> Outcome {
     :recalled => Desks.revert never called and every desk: Desk {
       Desks.recall(desk) called and Desks.confirmation(desk) returned :confirmed
     }
-    :not_captured(_) => Desks.recall never called and Desks.revert never called
+    :not_captured(_) | :canceled(_) => Desks.recall never called and Desks.revert never called
     :reverted(_, _) => every desk: Desk { Desks.revert(desk) called }
   }
 
   // Every desk has answered its recall or failed before any is reverted.
   claim before Desks.revert(_, _) {
-    after Desks.recall(desk, _) returned _ { Desks.confirmation(desk) returned _ }
+    after Desks.recall(desk) returned _ { Desks.confirmation(desk) returned _ }
   }
 
   // It only gives up for a reason, so desks that are all healthy are recalled.
   claim if result is :not_captured(faults) | :reverted(faults, _) { not is_clear(faults) }
 
-  // A failed capture names just the desks that failed, each with its own fault.
-  claim if result is :not_captured(faults) {
+  // A failed or canceled capture names just the desks that failed, each with its own fault.
+  claim if result is :not_captured(faults) | :canceled(faults) {
     every desk: Desk {
       any Desks.state(asked) returned answer {
         asked == desk and explains_capture(faults.at(desk), answer, snapshot.part_for(desk))
@@ -117,8 +137,14 @@ pub fn run(snapshot: Snapshot) -> Outcome {
     }
   }
 
-  captured = capture(snapshot) catch Uncaptured(e) { return :not_captured(e.faults) }
-  started = start(snapshot, captured)
+  captured = capture(snapshot) catch Uncaptured(e) {
+    if e.was_cut_short or is_canceled() { return :canceled(e.faults) }
+    return :not_captured(e.faults)
+  }
+
+  for desk in Desk.all { Desks.prepare_recall(desk, snapshot.part_for(desk)) }
+  if is_canceled() { return :canceled(no_faults) }
+  started = start(captured)
   faults = confirmations()
   if is_clear(faults) {
     started.commit()
@@ -136,6 +162,7 @@ spec fn explains_capture(fault: Fault?, answer: Desks.state, part: Settings) -> 
       fault is some(:unreported(_))
     }
     :failed(given) => fault == given
+    :unanswered => fault is none
     :timed_out | :canceled | :malformed => fault is some(:timed_out)
   }
 }
@@ -148,7 +175,7 @@ spec fn explains(fault: Fault?, answer: Desks.confirmation) -> Bool {
   }
 }
 
-type Uncaptured { faults: Faults }
+type Uncaptured { faults: Faults, was_cut_short: Bool }
 
 fn capture(snapshot: Snapshot) -> PerDesk<Settings> {
   for desk in Desk.all { Desks.request_state(desk) }
@@ -160,11 +187,12 @@ fn capture(snapshot: Snapshot) -> PerDesk<Settings> {
     }
     (foh, monitor, broadcast) => fail Uncaptured {
       faults: PerDesk { foh: foh.fault(), monitor: monitor.fault(), broadcast: broadcast.fault() },
+      was_cut_short: foh is :unanswered or monitor is :unanswered or broadcast is :unanswered,
     }
   }
 }
 
-type Reading = captured(Settings) | failed(Fault)
+type Reading = captured(Settings) | failed(Fault) | unanswered
 
 fn Reading.fault(self) -> Fault? {
   if self is :failed(fault) { fault } else { none }
@@ -178,12 +206,16 @@ fn state_of(desk: Desk, snapshot: Snapshot) -> Reading {
       none => :captured(state)
     }
     :failed(fault) => :failed(fault)
+    :unanswered => :unanswered
     :timed_out | :canceled | :malformed => :failed(:timed_out)
   }
 }
 
-fn start(snapshot: Snapshot, take captured: PerDesk<Settings>) -> Started {
-  for desk in Desk.all { Desks.recall(desk, snapshot.part_for(desk)) }
+// In doubt it's canceled, since that changes no desk.
+fn is_canceled() -> Bool { Desks.is_canceled() is not :ok(false) }
+
+fn start(take captured: PerDesk<Settings>) -> Started {
+  for desk in Desk.all { Desks.recall(desk) }
   Started { captured }
 }
 

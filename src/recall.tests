@@ -6,15 +6,15 @@ shared type WillingDesks {}
 
 WillingDesks is Desks {
   fn request_state(self, _desk: Desk) {}
-  fn recall(self, _desk: Desk, _settings: Settings) {}
+  fn prepare_recall(self, _desk: Desk, _settings: Settings) {}
+  fn is_canceled(self) -> Desks.is_canceled { :ok(false) }
+  fn recall(self, _desk: Desk) {}
   fn revert(self, _desk: Desk, _settings: Settings) {}
   fn state(self, desk: Desk) -> Desks.state { :captured(state_before(desk)) }
   fn confirmation(self, _desk: Desk) -> Desks.confirmation { :confirmed }
 }
 
 with Desks = WillingDesks {}
-
-const no_faults: Faults = PerDesk { foh: none, monitor: none, broadcast: none }
 
 fn state_before(desk: Desk) -> Settings {
   json.try_decode<Settings>(soundcheck(desk)) else panic("the sample is valid")
@@ -39,7 +39,7 @@ fn recall_show() -> Outcome { run(snapshot.parse(show)) }
 test "every desk's state is captured before any recall is sent" {
   expect recall_show() == :recalled
   expect Desks.recall.calls.map(call => call.args.desk) == [:foh, :monitor, :broadcast]
-  expect before Desks.recall(_, _) {
+  expect before Desks.recall(_) {
     Desk.all.all(desk => Desks.state(desk) returned :captured(_))
   }
 
@@ -62,6 +62,12 @@ test "nothing is sent if the recall would set what a revert couldn't put back" {
   Desks.state.answer_next(:captured(json.decode<Settings>(soundcheck(:foh).replace(name, "other"))))
   expect recall_show() == :not_captured(only(:foh, :unreported(name)))
   expect Desks.recall never called
+}
+
+test "nothing is sent after a cancel, even if every state was captured" {
+  Desks.is_canceled.answer_next(:ok(true))
+  expect recall_show() == :canceled(no_faults)
+  expect Desks.recall never called and Desks.revert never called
 }
 
 test "a desk needn't report the gain of a preamp that it doesn't own" {
@@ -122,7 +128,7 @@ test "a revert that fails is sent again, to that desk alone" {
 test "whatever is lost or late, all desks confirm or all are sent their revert" {
   match simulate(() => recall_show()) {
     :recalled => expect Desk.all.all(desk => Desks.confirmation(desk) returned :confirmed)
-    :not_captured(_) => expect Desks.recall never called
+    :not_captured(_) | :canceled(_) => expect Desks.recall never called
     :reverted(_, _) => expect Desk.all.all(desk => Desks.revert(desk) called)
   }
 }

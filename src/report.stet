@@ -3,6 +3,8 @@ import json
 import ./desk { Desk, Fault }
 import ./recall { Faults, Outcome, is_clear }
 
+pub const canceled = "The recall was canceled.\nNo desk was changed."
+
 pub fn exit_code(outcome: Outcome) -> u8 {
   claim (result == 0) == (outcome is :recalled)
   claim (result == 3)
@@ -11,7 +13,7 @@ pub fn exit_code(outcome: Outcome) -> u8 {
 
   match outcome {
     :recalled => 0
-    :not_captured(_) => 1
+    :not_captured(_) | :canceled(_) => 1
     :reverted(_, faults) => if is_clear(faults) { 1 } else { 3 }
   }
 }
@@ -20,6 +22,7 @@ pub fn text(outcome: Outcome) -> Text {
   lines: List<Text> = match outcome {
     :recalled => ["All three desks confirmed the snapshot."]
     :not_captured(faults) => fault_lines("capture", faults) + ["No desk was changed."]
+    :canceled(faults) => fault_lines("capture", faults) + [canceled]
     :reverted(recall, revert) =>
       fault_lines("recall", recall) + fault_lines("revert", revert) + [revert_summary(revert)]
   }

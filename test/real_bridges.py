@@ -48,6 +48,8 @@ def bridge(desk):
         if kind == "read":
             if "stalls_tool" in plan:
                 stall_tool(plan["stalls_tool"])
+            if "cancels" in plan:
+                cancel(plan["cancels"])
             if plan.get("floods"):
                 flood()
             state = {"type": "state", "controls": controls(plan.get("controls", 0))}
@@ -82,6 +84,14 @@ def stall_tool(seconds):
     time.sleep(0.2)  # By now it's waiting for the answer.
     os.kill(tool, signal.SIGSTOP)
     subprocess.Popen(f"sleep {seconds}; kill -CONT {tool}", shell=True)
+
+
+def cancel(number):
+    """Signals the tool as a terminal would, twice, and never answers."""
+    start_helper()
+    for _ in range(2):
+        os.killpg(int(os.environ["TOOL"]), number)
+    time.sleep(120)
 
 
 def start_helper():
@@ -193,6 +203,12 @@ def test_signals_stop_neither_the_tool_nor_a_bridge():
     expect({"signals": signals, "recall": "crash"}, 1, "", crash + REVERTED)
 
 
+def test_a_cancel_kills_the_bridges_at_once():
+    for number in [signal.SIGINT, signal.SIGTERM]:
+        expect({"cancels": number}, 1, "", f"The recall was canceled.\n{UNCHANGED}", timeout="120s")
+        assert not is_helper_alive()
+
+
 def test_a_bridge_isnt_blamed_for_the_tools_own_delay():
     for count in [0, 100_000]:  # The second state is more than a pipe holds.
         expect({"stalls_tool": 4, "controls": count}, 0, CONFIRMED, "", timeout="3s")
@@ -207,4 +223,5 @@ else:
     test_a_helper_is_gone_before_any_revert()
     test_a_helper_is_gone_at_the_end()
     test_signals_stop_neither_the_tool_nor_a_bridge()
+    test_a_cancel_kills_the_bridges_at_once()
     test_a_bridge_isnt_blamed_for_the_tools_own_delay()
