@@ -50,8 +50,8 @@ def bridge(desk):
                 stall_tool(plan["stalls_tool"])
             if "cancels" in plan:
                 cancel(plan["cancels"])
-            if plan.get("floods"):
-                flood()
+            if "floods" in plan:
+                flood(plan["floods"])
             state = {"type": "state", "controls": controls(plan.get("controls", 0))}
             answer(request, json.dumps(state))
             if "stray" in plan:
@@ -130,11 +130,11 @@ def chatter(line):
         time.sleep(0.002)
 
 
-def flood():
-    """Writes lines that are quick to send, and slow to search for an id."""
-    line = b"[" + b"1," * (30 << 20) + b"1]\n"
+def flood(ending):
+    """Writes JSON lists, which are quick to send and slow to search for an id."""
+    data = b"[" + b"1," * (30 << 20) + b"1]" + ending.encode()
     while True:
-        sys.stdout.buffer.write(line)
+        sys.stdout.buffer.write(data)
 
 
 def expect(plan, exit_code, stdout, stderr, timeout="60s"):
@@ -173,8 +173,13 @@ def test_a_stray_line_is_no_answer_even_after_the_request():
 
 def test_huge_stray_lines_dont_put_off_a_timeout():
     began = time.monotonic()
-    expect({"floods": True}, 1, "", f"foh: capture failed: {NO_ID}{UNCHANGED}", timeout="5s")
+    expect({"floods": "\n"}, 1, "", f"foh: capture failed: {NO_ID}{UNCHANGED}", timeout="5s")
     assert time.monotonic() - began < 10
+
+
+def test_an_endless_state_is_a_bad_answer():
+    report = f"foh: capture failed: its bridge gave a bad answer: the line is too long\n{UNCHANGED}"
+    expect({"floods": ""}, 1, "", report, timeout="5s")
 
 
 def test_a_helper_is_gone_before_any_revert():
@@ -220,6 +225,7 @@ else:
     test_stray_lines_are_dropped()
     test_a_stray_line_is_no_answer_even_after_the_request()
     test_huge_stray_lines_dont_put_off_a_timeout()
+    test_an_endless_state_is_a_bad_answer()
     test_a_helper_is_gone_before_any_revert()
     test_a_helper_is_gone_at_the_end()
     test_signals_stop_neither_the_tool_nor_a_bridge()
