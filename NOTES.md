@@ -2,12 +2,7 @@
 
 ## Open questions about the spec
 
-- **Should a second recall be refused while one is running?** Today nothing stops it, and both can
-  exit with 0 and leave the desks on different snapshots. A lock would need a place that all share.
-- **Should the captured states be saved?** Today a tool that's killed reverts nothing. A file would
-  let a later run restore the desks.
-- **How large may a state be?** Today there's no limit, so a bridge that writes one endless line
-  can take gigabytes of memory before it times out. No desk has changed by then.
+None.
 
 ## Rules that must always hold
 
@@ -37,8 +32,8 @@
 - A revert that isn't confirmed is sent once more, to that desk alone. If it's confirmed then,
   the report doesn't mention the first try. A try that goes to a bridge as it exits still counts.
 - A bridge is killed along with every process that it started. At the end it has one timeout to exit.
-- An answer to a recall or a revert that's over 1 MiB, with its line break, is a bad answer. A
-  state may be of any size.
+- A line that began before a request counts whole toward that request's limit. One that begins and
+  ends between an answer and the next request is dropped, however long it is.
 - An id has to be repeated as it was sent, so a line with `4.0` or `"4"` for 4 is dropped.
 - A line ends only at its line break. If a bridge leaves one unfinished, its next answer is part of
   that line, and so is dropped.

@@ -65,6 +65,9 @@ if it isn't one that the table gives for the request. It stands even if a later 
 so `recalled` and then `rejected` is a confirmation. Every other line is dropped. If a request times
 out after that, the report says `it timed out, and no line had the request's id`.
 
+While a state is awaited, any line over 64 MiB, with its line break, is a bad answer as soon as it
+passes that size. For a recall or a revert the limit is 1 MiB.
+
 A bridge that crashes, times out or gives a bad answer is killed, and a new one is started for the
 revert. So a bridge's first request may be a revert.
 
@@ -111,8 +114,9 @@ signal into a cancel.
 - After a bad answer or a timeout, the request doesn't end until the bridge has exited, unless the
   run is canceled.
 
-Splitting output into lines, finding the id in a line, and passing each line to the right desk's
-request are only tested.
+No more than 64 MiB of a bridge's unfinished line is ever held, and a line that's within its limit is
+put together whole. Finding the line breaks, finding the id in a line, and passing each line to the
+right desk's request are only tested.
 
 **The exit code.** The command makes at most one recall, of the snapshot that was accepted. After
 it, the code that's chosen is 0 just if the recall was confirmed, 3 just if a revert wasn't, and
@@ -126,7 +130,7 @@ snapshot, and any program but the three bridges.
 ## What's only tested
 
 Besides what's named above, that's when a timeout comes, killing a bridge and its helpers, the second
-try of a revert, the limit on an answer's size, signals, the report's words and output that can't be
+try of a revert, which limit a line has, signals, the report's words and output that can't be
 written.
 
 - The tests in src/ run the whole command against simulated desks on one stage box, with planned

@@ -277,7 +277,7 @@ test "a request doesn't wait for its bridge to be quiet" {
   expect Exec.stdin_of(0) == Request.read.line(1) + Request.recall(Settings {}).line(2)
 }
 
-test "a confirmation may take 1 MiB with its line break, and a state any size" {
+test "a confirmation may take 1 MiB with its line break, and a state more" {
   too_long: Answer = :failed(:garbled("the line is too long"))
   (request, line, size, answer): (Request, Text, Size, Answer) = each(
     (:recall(Settings {}), recalled(1), 1 << 20, :confirmed),
@@ -289,6 +289,27 @@ test "a confirmation may take 1 MiB with its line break, and a state any size" {
   padded = " ".repeat(size - line.size) + line
   Exec.register("foh", Script { steps: [asked, :stdout(padded), :read_to_end] })
   with_bridges((edit bridges) => { expect bridges.ask(:foh, request) == answer })
+}
+
+test "a line that's over the limit only fails a request that's waiting for it" {
+  half = "x".repeat(600_000)
+  too_long: Answer = :failed(:garbled("the line is too long"))
+  (early, late, answer): (Text, Text, Answer) = each(
+    (half + half + "\n", "", :confirmed),
+    ("", half + half + "\n", too_long),
+    (half, half + "\n", too_long),
+    (half + "\n", half + "\n", :confirmed),
+  )
+
+  // The monitor is slow, so that all of what's early has been read before the recall.
+  steps: List<ScriptStep> = [asked, :stdout(state(2) + early), asked, :stdout(late + recalled(3))]
+  Exec.register("foh", Script { steps: steps + [:read_to_end] })
+  Exec.register("monitor", Script { steps: [asked, :sleep(2s), :stdout(state(1)), :read_to_end] })
+  with_bridges((edit bridges) => {
+    bridges.queue(:monitor, :read)
+    expect bridges.ask(:foh, :read) == :captured(Settings {})
+    expect bridges.ask(:foh, :recall(Settings {})) == answer
+  })
 }
 
 test "a bridge is asked to exit, so closing needn't take the timeout" {

@@ -1,12 +1,12 @@
 // One request to a bridge, and how far it has got. Only this module can decide its answer.
 import exec
-import system
 import ./desk { Fault }
 import ./lines { Line }
 import ./protocol { Answer, Id, Request, has_id }
 
-// A state may be of any size. But once the desks have changed, a bridge that writes without end
-// mustn't use up our memory before they're reverted.
+// These limit any line, with its line break, so a bridge that writes without end can't use up our
+// memory.
+const max_state_bytes = 64 << 20
 const max_confirmation_bytes = 1 << 20
 
 pub type Exchange { pub readonly id: Id, request: Request, pub readonly progress: Progress }
@@ -68,7 +68,7 @@ pub fn Exchange.answer(self) -> Answer? {
 }
 
 pub fn Exchange.max_line_bytes(self) -> Size {
-  if @request is :read { system.no_limit } else { max_confirmation_bytes }
+  if @request is :read { max_state_bytes } else { max_confirmation_bytes }
 }
 
 // Returns true if this line is the answer. Any other is dropped.

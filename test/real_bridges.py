@@ -36,8 +36,9 @@ def say(line):
     sys.stdout.buffer.flush()
 
 
-def answer(request, line):
-    say(f'{line[:-1]},"id":{request["id"]}}}')
+def answer(request, line, size=0):
+    """Adds the request's id to the line, and pads it to `size` bytes with its line break."""
+    say(f'{line[:-1]},"id":{request["id"]}}}'.rjust(size - 1))
 
 
 def bridge(desk):
@@ -53,7 +54,7 @@ def bridge(desk):
             if "floods" in plan:
                 flood(plan["floods"])
             state = {"type": "state", "controls": controls(plan.get("controls", 0))}
-            answer(request, json.dumps(state))
+            answer(request, json.dumps(state), plan.get("state_size", 0))
             if "stray" in plan:
                 write_stray(plan)
             if "chatter" in plan:
@@ -177,9 +178,11 @@ def test_huge_stray_lines_dont_put_off_a_timeout():
     assert time.monotonic() - began < 10
 
 
-def test_an_endless_state_is_a_bad_answer():
+def test_a_state_over_64_mib_is_a_bad_answer():
     report = f"foh: capture failed: its bridge gave a bad answer: the line is too long\n{UNCHANGED}"
     expect({"floods": ""}, 1, "", report, timeout="5s")
+    expect({"state_size": (64 << 20) + 1}, 1, "", report)
+    expect({"state_size": 64 << 20}, 0, CONFIRMED, "")
 
 
 def test_a_helper_is_gone_before_any_revert():
@@ -225,7 +228,7 @@ else:
     test_stray_lines_are_dropped()
     test_a_stray_line_is_no_answer_even_after_the_request()
     test_huge_stray_lines_dont_put_off_a_timeout()
-    test_an_endless_state_is_a_bad_answer()
+    test_a_state_over_64_mib_is_a_bad_answer()
     test_a_helper_is_gone_before_any_revert()
     test_a_helper_is_gone_at_the_end()
     test_signals_stop_neither_the_tool_nor_a_bridge()
