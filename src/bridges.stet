@@ -49,6 +49,7 @@ pub Bridges is Desks {
   fn revert(edit self, desk: Desk, settings: Settings) { @queue(desk, :revert(settings)) }
 
   fn prepare_recall(edit self, desk: Desk, settings: Settings) {
+    _ = @exchanges.swap_remove(desk)  // This frees its copy of the state, which may be huge.
     @prepared[desk] = @new_exchange(:recall(settings))
   }
 
