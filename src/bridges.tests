@@ -197,6 +197,12 @@ test "a bridge may answer as soon as it has a request's last brace" {
   })
 }
 
+test "states without an id end in a timeout that says so" {
+  state_without_id: List<ScriptStep> = [:stdout(`{"type":"state"}` + "\n"), :sleep(2ms)]
+  Exec.register("foh", Script { steps: [asked] + List.filled(3000, state_without_id).join([]) })
+  with_bridges((edit bridges) => { expect bridges.ask(:foh, :read) == :failed(:only_strays) })
+}
+
 test "a new bridge's greeting is dropped" {
   steps: List<ScriptStep> = [:stdout("ready\n"), asked, :stdout(state(1)), :read_to_end]
   Exec.register("foh", Script { steps })

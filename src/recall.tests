@@ -70,6 +70,12 @@ test "nothing is sent after a cancel, even if every state was captured" {
   expect Desks.recall never called and Desks.revert never called
 }
 
+test "a cancel blames a desk whose state lacks a setting, but not one that hadn't answered" {
+  Desks.state.answer_next(:captured(Settings {}))
+  Desks.state.answer_next(:unanswered)
+  expect recall_show() == :canceled(only(:foh, :unreported("vocal")))
+}
+
 test "a desk needn't report the gain of a preamp that it doesn't own" {
   Desks.state.answer_next(
     :captured(json.decode<Settings>(soundcheck(:foh).replace("kick", "other")))
@@ -114,6 +120,24 @@ test "whatever the desks show for a preamp, the reverts agree on its gain" {
 
     expect json.encode(call.args.settings) == json.encode(expected)
   }
+}
+
+test "each preamp in a revert is judged on its own" {
+  readings = [
+    `{"vocal":20,"kick":5,"spare":7,"talkback":3}`,
+    `{"vocal":20,"kick":5,"spare":9}`,
+    `{"vocal":45,"kick":5}`,
+  ]
+
+  for desk in Desk.all {
+    gains = json.decode<Map<Text, json.Number>>(readings[Int(desk)])
+    Desks.state.answer_next(:captured(Settings { ..state_before(desk), gains }))
+  }
+
+  answer_confirmations(only(:monitor, :rejected("locked")))
+  _ = recall_show()
+  expect Desks.revert.calls.map(call => json.encode(call.args.settings.gains))
+    == [`{"vocal":20,"kick":5,"talkback":3}`, `{"kick":5}`, `{"kick":5}`]
 }
 
 test "a revert that fails is sent again, to that desk alone" {
