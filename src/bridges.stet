@@ -131,7 +131,11 @@ fn Bridges.answer(edit self, desk: Desk) -> Answer? {
 
   // The answer is that of this desk's latest request.
   claim if result is some(given) {
-    @exchanges.get(desk) is some(exchange) and identical(exchange.answer(), some(given))
+    match @exchanges.get(desk)?.progress {
+      some(:done(kept)) => identical(given, kept)
+      some(:dying(fault)) => given == :failed(fault)
+      else => false
+    }
   }
 
   for other in Desk.all { @begin_if_unsent(other) }
