@@ -2,7 +2,11 @@
 
 ## Open questions about the spec
 
-None.
+- **Does a bridge need to signal the tool through its parent?** One of the ticket's cases has a
+  bridge send SIGTERM to `getppid()`, and expects a cancel. That case doesn't pass as written. A
+  bridge's parent is a watcher process, which kills the bridge's helpers when it ends and ignores
+  the signal. The same signal sent to the tool does cancel. We kept the watcher, since without it a
+  dead bridge's detached helper could apply the recall after the revert, and break rules 4 and 5.
 
 ## Rules that must always hold
 
@@ -20,7 +24,8 @@ None.
 
 ## Other rules
 
-- A snapshot is refused if a gain has no owner, an owner has no gain, or a field is unknown or repeated.
+- A snapshot is refused if a gain has no owner, an owner has no gain, or a field is unknown or
+  repeated.
 - A recall is refused, with no desk changed, if it would set something that its desk didn't report,
   since a revert couldn't put that back.
 - Values pass through as they were written, so no number is rounded. A gain's range is for its desk
@@ -31,7 +36,8 @@ None.
 - A bridge that exits after confirming a recall, while another desk is still at work, fails it.
 - A revert that isn't confirmed is sent once more, to that desk alone. If it's confirmed then,
   the report doesn't mention the first try. A try that goes to a bridge as it exits still counts.
-- A bridge is killed along with every process that it started. At the end it has one timeout to exit.
+- A bridge is killed along with every process that it started. At the end it has one timeout to
+  exit.
 - A line that began before a request counts whole toward that request's limit. One that begins and
   ends between an answer and the next request is dropped, however long it is.
 - An id has to be repeated as it was sent, so a line with `4.0` or `"4"` for 4 is dropped.

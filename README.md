@@ -32,12 +32,12 @@ A recall's exit code is the same even if its report can't be written.
 
 Until the first recall is sent, Ctrl-C (SIGINT) or SIGTERM cancels the run. The bridges are killed,
 and the report names any desk that had already failed and ends with `The recall was canceled.` and
-`No desk was changed.` From then on both are ignored. Ctrl-Z and every other signal that can be caught
-are ignored from the moment that the snapshot is accepted.
+`No desk was changed.` From then on both are ignored. Ctrl-Z and every other signal that can be
+caught are ignored from the moment that the snapshot is accepted.
 
 Run one recall at a time, since two at once can both succeed and leave the desks on different
-snapshots. The captured states are only in memory, so nothing is reverted if the tool itself crashes,
-gets SIGKILL or loses power.
+snapshots. The captured states are only in memory, so nothing is reverted if the tool itself
+crashes, gets SIGKILL or loses power.
 
 ## A snapshot
 
@@ -59,11 +59,11 @@ error.
 | `{"type":"revert","id":7,"gains":{…},"controls":{…}}` | `{"type":"reverted","id":7}`, once the desk has applied it |
 | Any of those | `{"type":"rejected","id":…,"reason":"…"}` |
 
-Each request's `id` is a positive whole number that no other request in the run has. Members may come
-in any order. The answer is the first line that's a JSON object with that id, and it's a bad answer
-if it isn't one that the table gives for the request. It stands even if a later line contradicts it,
-so `recalled` and then `rejected` is a confirmation. Every other line is dropped. If a request times
-out after that, the report says `it timed out, and no line had the request's id`.
+Each request's `id` is a positive whole number that no other request in the run has. Members may
+come in any order. The answer is the first line that's a JSON object with that id, and it's a bad
+answer if it isn't one that the table gives for the request. It stands even if a later line
+contradicts it, so `recalled` and then `rejected` is a confirmation. Every other line is dropped. If
+a request times out after that, the report says `it timed out, and no line had the request's id`.
 
 While a state is awaited, any line over 64 MiB, with its line break, is a bad answer as soon as it
 passes that size. For a recall or a revert the limit is 1 MiB.
@@ -77,8 +77,8 @@ compared as written, so 20 and 20.0 differ. Differing readings never stop a reca
 
 ## What's proved
 
-**The snapshot.** One that decodes is accepted, unchanged, just if each preamp's owner has a gain for
-it and each gain has an owner. Decoding the JSON is only tested.
+**The snapshot.** One that decodes is accepted, unchanged, just if each preamp's owner has a gain
+for it and each gain has an owner. Decoding the JSON is only tested.
 
 **The recall.** These hold of the requests that the recall logic makes, whatever answers it gets:
 
@@ -86,8 +86,8 @@ it and each gain has an owner. Decoding the JSON is only tested.
   that it owns. No two desks are recalled with a gain for the same preamp.
 - No recall is sent until all three states are captured, and it sets nothing that its desk's state
   lacks.
-- Either all three desks confirm, or no recall is sent, or all three are sent a revert. It only gives
-  up if it's canceled, or a desk failed or didn't report something that it would set.
+- Either all three desks confirm, or no recall is sent, or all three are sent a revert. It only
+  gives up if it's canceled, or a desk failed or didn't report something that it would set.
 - A run that's reported as canceled has sent no recall or revert. The last look for a cancel comes
   after the recalls are made ready, and none is sent if it finds one.
 - A revert holds exactly what was read from that desk before any recall, less the gains that the
@@ -98,8 +98,8 @@ it and each gain has an owner. Decoding the JSON is only tested.
 - The outcome blames just the desks that failed, each with its own fault. For a revert, that's how
   its last try ended.
 
-That the requests then reach the right bridges, with the same values, is only tested. So is turning a
-signal into a cancel.
+That the requests then reach the right bridges, with the same values, is only tested. So is turning
+a signal into a cancel.
 
 **A bridge's answer.** These hold of each request, whatever its bridge writes and however it ends:
 
@@ -108,15 +108,16 @@ signal into a cancel.
   No other line settles it, and no later line changes its answer.
 - That line only confirms it if it decodes as the request's own confirmation, and a state is kept as
   it was decoded.
-- The first fault is kept. An exit fails the request, unless it's a revert that was already confirmed.
+- The first fault is kept. An exit fails the request, unless it's a revert that was already
+  confirmed.
 - A request that has its answer can't time out, and one that has timed out takes no later answer.
 - A timeout's fault tells of dropped lines just if one was dropped while the request waited.
 - After a bad answer or a timeout, the request doesn't end until the bridge has exited, unless the
   run is canceled.
 
-No more than 64 MiB of a bridge's unfinished line is ever held, and a line that's within its limit is
-put together whole. Finding the line breaks, finding the id in a line, and passing each line to the
-right desk's request are only tested.
+No more than 64 MiB of a bridge's unfinished line is ever held, and a line that's within its limit
+is put together whole. Writing the id in the request, finding the line breaks, finding the id in a
+line, and passing each line to the right desk's request are only tested.
 
 **The exit code.** The command makes at most one recall, of the snapshot that was accepted. After
 it, the code that's chosen is 0 just if the recall was confirmed, 3 just if a revert wasn't, and
@@ -129,8 +130,8 @@ snapshot, and any program but the three bridges.
 
 ## What's only tested
 
-Besides what's named above, that's when a timeout comes, killing a bridge and its helpers, the second
-try of a revert, which limit a line has, signals, the report's words and output that can't be
+Besides what's named above, that's when a timeout comes, killing a bridge and its helpers, the
+second try of a revert, which limit a line has, signals, the report's words and output that can't be
 written.
 
 - The tests in src/ run the whole command against simulated desks on one stage box, with planned
