@@ -2,11 +2,7 @@
 
 ## Open questions about the spec
 
-- **Does a bridge need to signal the tool through its parent?** One of the ticket's cases has a
-  bridge send SIGTERM to `getppid()`, and expects a cancel. That case doesn't pass as written. A
-  bridge's parent is a watcher process, which kills the bridge's helpers when it ends and ignores
-  the signal. The same signal sent to the tool does cancel. We kept the watcher, since without it a
-  dead bridge's detached helper could apply the recall after the revert, and break rules 4 and 5.
+None.
 
 ## Rules that must always hold
 
@@ -15,12 +11,17 @@
 2. No desk is sent a recall until the state of all three has been captured.
 3. Either every desk confirms the new state, or every desk is sent its revert.
 4. A revert puts back exactly the values that were read before the recall, but for gains that the
-   states disagree on. It never sends a preamp any gain but the one that its owner reported, if it
-   has an owner.
+   states disagree on, and in a recovery any that its desk doesn't own. It never sends a preamp any
+   gain but the one that its owner reported, if it has an owner.
 5. The report never says that a desk is recalled or restored unless it confirmed that, and it names
    each desk that failed, and why.
 6. Only a line with a request's own id answers it.
 7. A canceled run has changed no desk.
+8. With a journal, however the tool is killed, either no desk is changed, or the recall or undo
+   stands on all three, or `--recover` can put them back.
+9. Runs with one journal never overlap, and no recall or undo follows an unfinished one.
+10. An undo recalls only values that were read before the recall that it takes back, as they were
+    written.
 
 ## Other rules
 
@@ -47,3 +48,12 @@
   wait, and adds its two lines to the report.
 - Success is reported on standard output, and a failure on standard error. If standard output can't
   be written, the success goes to standard error too. A lost report never changes the exit code.
+- The command line and the snapshot are judged before the journal is opened. Then a journal that's
+  in use comes before one that's damaged, and an unfinished run before having nothing to undo.
+- A run uses the journal until it exits, which includes the wait for its bridges to exit.
+- A folder without the journal's file is an empty journal, and its other files are left alone.
+- If the folder is deleted or moved during a run, that run's later saves fail.
+- A cancel that comes while the reverts are being saved still cancels.
+- If the journal can't be brought up to date, the run may stay unfinished, even if it was confirmed
+  or canceled. `--recover` then reverts all the desks that the journal last had.
+- A recall that sets nothing still counts as one of the ten that can be undone.
