@@ -10,6 +10,7 @@ import unix
 import ./bridges { Bridges }
 import ./desk { PerDesk }
 import ./interrupts { Interrupts, StopSignals }
+import ./journal { InUse }
 import ./recall { Desks }
 import ./report
 import ./snapshot
@@ -21,6 +22,7 @@ data Options {
   monitor: cli.Setting,    // the monitor desk's bridge
   broadcast: cli.Setting,  // the broadcast desk's bridge
   timeout: Timeout = 5s,   // how long a bridge has for each answer
+  journal: cli.File?,      // where to keep what's needed to undo and recover
 }
 
 type Timeout = Duration where it > 0s, "must be more than 0s"
@@ -29,7 +31,8 @@ Options is cli.Cli {
   snapshot as "SNAPSHOT",
   foh as "--foh PROGRAM",
   monitor as "--monitor PROGRAM",
-  broadcast as "--broadcast PROGRAM"
+  broadcast as "--broadcast PROGRAM",
+  journal as "--journal FOLDER"
 }
 
 // A bridge is told its desk's name, so that one program can serve several desks.
@@ -52,7 +55,7 @@ fn main() -> u8 {
 
   // The exit code is the one for how the recall ended.
   claim every recall.run(_) returned outcome { result == report.exit_code(outcome) }
-  claim recall.run called or result == 2 or cli.read<Options> failed
+  claim recall.run called or result is 2 | 4 or cli.read<Options> failed
 
   options = cli.read<Options>("recall") catch e { return cli.report(e) }
   source = io.read(options.snapshot.path()) catch e { return io.report(2, "recall: {e}") }
@@ -64,8 +67,26 @@ fn main() -> u8 {
   // wait. So signals go to a queue, which is only read until the first recall is sent.
   catchable = unix.SignalKind.all.filter(signal => signal.can_be_received)
   sockets.receive_signals(catchable, queue => {
-    with Interrupts = StopSignals { queue } { recall_and_report(show, options) }
+    with Interrupts = StopSignals { queue } {
+      match options.journal {
+        some(folder) => run_with_journal(folder.path(), show, options)
+        none => recall_and_report(show, options)
+      }
+    }
   })
+}
+
+fn run_with_journal(folder: Path, show: snapshot.Snapshot, options: Options) -> u8 {
+  proved require show.has_owners_gains()
+
+  _journal = journal.open(folder) catch e {
+    return match e {
+      InUse(_) => io.report(4, "Another recall is running.")
+      io.Error(cause) => io.report(2, "recall: the journal can't be opened: {cause}")
+    }
+  }
+
+  recall_and_report(show, options)
 }
 
 fn recall_and_report(show: snapshot.Snapshot, options: Options) -> u8 {

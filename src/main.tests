@@ -3,7 +3,7 @@ import exec
 import json { Json }
 import sim
 import unix
-import server/scenarios { CommandResult, run_command, start_command, wait, write_file }
+import server/scenarios { CommandResult, read_file, run_command, start_command, wait, write_file }
 import ./desk { Desk }
 import ./samples { show }
 import ./stage { Mishap, Mix, Rig, Stage, Stray, soundcheck_mix }
@@ -11,6 +11,7 @@ import ./stage { Mishap, Mix, Rig, Stage, Stray, soundcheck_mix }
 with Stage = Rig.new()
 
 const arguments = "show.json --foh bridge --monitor bridge --broadcast bridge"
+const journaled = "{arguments} --journal journal"
 const canceled = "The recall was canceled.\nNo desk was changed.\n"
 
 fn with_show(story: fn()) {
@@ -426,5 +427,49 @@ test "a bad command line or snapshot starts no bridge" with scenarios {
     }
 
     expect Exec.calls.is_empty()
+  })
+}
+
+const in_use = CommandResult { exit_code: 4, stderr: "Another recall is running.\n" }
+
+// Ids only have to differ within a run.
+fn run_next(command: Str) -> CommandResult {
+  Stage.forget_ids()
+  run_command(command)
+}
+
+test "a run is refused at once while another is using the journal" with scenarios {
+  with_show(() => {
+    Stage.slow_down(:monitor, each("read", "recall", "exit"), 4s)
+    first = start_command(journaled)
+    wait(1s)
+    began = Clock.monotonic()
+    expect run_command(journaled) == in_use
+    expect Clock.monotonic() - began < 100ms and Exec.calls.size == 3
+    expect first.wait_for_exit(1m) == 0
+    expect run_next(journaled).exit_code == 0
+  })
+}
+
+test "a killed run isn't using the journal" with scenarios {
+  with_show(() => {
+    Stage.plan_mishap(:monitor, "read", :hang)
+    first = start_command(journaled)
+    wait(1s)
+    first.signal(:kill)
+    _ = first.wait_for_exit(1s)
+    expect run_next(journaled).exit_code == 0
+  })
+}
+
+test "a journal that can't be opened starts no bridge" with scenarios {
+  with_show(() => {
+    write_file("journal", "set list")
+    expect run_command(journaled) == CommandResult {
+      exit_code: 2,
+      stderr: "recall: the journal can't be opened: \"journal\": it isn't a folder\n",
+    }
+
+    expect Exec.calls.is_empty() and read_file("journal") == "set list"
   })
 }

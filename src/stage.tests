@@ -64,6 +64,7 @@ pub shared port Stage = Rig {
   delay_of,
   show_stale_gain,
   use_id,
+  forget_ids,
   take_request,
   state_of,
   apply,
@@ -120,6 +121,8 @@ fn Rig.show_stale_gain(edit self, desk: Desk, preamp: Text, gain: Text) {
 
 // Returns false if any bridge has been sent this id before.
 fn Rig.use_id(edit self, id: Int) -> Bool { @used_ids.add(id) }
+
+fn Rig.forget_ids(edit self) { @used_ids.clear() }
 
 fn Rig.take_request(edit self, desk: Desk, kind: Str) -> Mishap? {
   @log.push((desk, kind))
