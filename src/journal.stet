@@ -1,14 +1,80 @@
-// The journal's folder, which one run uses at a time.
+// Keeps the history in the journal's folder, which one run uses at a time. It's all in one file, so
+// that a kill or a power cut leaves either the old history or the new.
+import bytes
+import crc
 import io
+import ./desk { PerDesk, Settings }
+import ./history { History }
+import ./recall { Outcome, Recorder }
+import ./snapshot { Snapshot }
+
+const file_name = "recalls.journal"
+const checksum_size = 4
 
 // Other runs are kept out until this is dropped, or the process dies.
-pub type Journal { folder: io.Folder, lock: io.Lock }
+pub type Journal { path: Path, folder: io.Folder, lock: io.Lock, pub readonly history: History }
 
-pub type InUse {}
+pub type Unusable = in_use | damaged
 
 // Makes the folder if it's missing.
 pub fn open(path: Path) -> Journal {
   folder = io.Folder.open_or_create(path)
-  lock = folder.lock(wait: 0s) catch io.Error { reason: :busy, .. } { fail InUse {} }
-  Journal { folder, lock }
+  lock = folder.lock(wait: 0s) catch io.Error { reason: :busy, .. } { fail Unusable.in_use }
+  history = load(folder)
+  Journal { path, folder, lock, history }
+}
+
+pub Journal is Recorder {
+  fn record(edit self, snapshot: Snapshot, states: PerDesk<Settings>) -> Recorder.record {
+    @history.begin(Snapshot { owners: snapshot.owners, desks: states })
+    @save() catch e {
+      // A save can fail after its file is in place. If it may have, `finish` takes the record back.
+      @history = load(@folder) catch _ { return :failed(e.unquoted()) }
+      return :failed(e.unquoted())
+    }
+
+    :saved
+  }
+
+  fn finish(edit self, outcome: Outcome) -> Recorder.finish {
+    if @history.unfinished is none { return :saved }  // The run ended before it was recorded.
+    @history.end(outcome)
+    @save() catch e { return :failed(e.unquoted()) }
+    :saved
+  }
+}
+
+fn Journal.save(self) {
+  @folder.save(file_name, encode(@history))
+
+  // If the folder has been moved or replaced, the next run won't find what was saved.
+  is_in_place =
+    io.stat(@path) is some(named) and @folder.stat() is some(held) and held.is_same_file(named)
+  if not is_in_place { fail io.error(@path, :changed) }
+}
+
+fn load(folder: io.Folder) -> History {
+  contents = folder.read(file_name) catch io.Error { reason: :missing, .. } { return History.new() }
+  decode(contents) else fail Unusable.damaged
+}
+
+// Without the checksum, a damaged digit would be sent to a desk as if it had been read there.
+fn encode(history: History) -> List<u8> {
+  var contents = bytes.encode(history)
+  contents.put_be32(crc.crc32(0, contents))
+  contents
+}
+
+fn decode(contents: [u8]) -> History? {
+  body = try contents.slice(0, contents.size - checksum_size)
+  if contents.be32(body.size) != crc.crc32(0, body) { return none }
+  bytes.try_decode<History>(body)
+}
+
+// For a run without a journal.
+pub data NoJournal {}
+
+pub NoJournal is Recorder {
+  fn record(self, _snapshot: Snapshot, _states: PerDesk<Settings>) -> Recorder.record { :saved }
+  fn finish(self, _outcome: Outcome) -> Recorder.finish { :saved }
 }

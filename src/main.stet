@@ -10,8 +10,8 @@ import unix
 import ./bridges { Bridges }
 import ./desk { PerDesk }
 import ./interrupts { Interrupts, StopSignals }
-import ./journal { InUse }
-import ./recall { Desks }
+import ./journal { NoJournal, Unusable }
+import ./recall { Desks, Recorder }
 import ./report
 import ./snapshot
 
@@ -70,7 +70,7 @@ fn main() -> u8 {
     with Interrupts = StopSignals { queue } {
       match options.journal {
         some(folder) => run_with_journal(folder.path(), show, options)
-        none => recall_and_report(show, options)
+        none => with Recorder = NoJournal {} { recall_and_report(show, options) }
       }
     }
   })
@@ -79,14 +79,19 @@ fn main() -> u8 {
 fn run_with_journal(folder: Path, show: snapshot.Snapshot, options: Options) -> u8 {
   proved require show.has_owners_gains()
 
-  _journal = journal.open(folder) catch e {
+  var opened = journal.open(folder) catch e {
     return match e {
-      InUse(_) => io.report(4, "Another recall is running.")
+      Unusable(:in_use) => io.report(4, "Another recall is running.")
+      Unusable(:damaged) => io.report(2, "recall: the journal is damaged")
       io.Error(cause) => io.report(2, "recall: the journal can't be opened: {cause}")
     }
   }
 
-  recall_and_report(show, options)
+  if opened.history.unfinished is not none {
+    return io.report(4, "The last recall is unfinished. Run with --recover.")
+  }
+
+  with Recorder = edit opened { recall_and_report(show, options) }
 }
 
 fn recall_and_report(show: snapshot.Snapshot, options: Options) -> u8 {
@@ -97,16 +102,30 @@ fn recall_and_report(show: snapshot.Snapshot, options: Options) -> u8 {
 
   // First, so that the report is the last thing written.
   if outcome is :canceled(_) { desks.kill() }
+  match Recorder.finish(outcome) {
+    :saved => {}
+    :failed(cause) => print_journal_failure(cause)
+    :timed_out | :canceled | :malformed => print_journal_failure("it timed out")
+  }
+
   if outcome is :recalled {
     print_success(report.text(outcome))
   } else {
     io.print_error(report.text(outcome))
   }
 
-  // No recall follows a failed capture, so the wait for the bridges to exit can be canceled too.
+  // No recall follows a failed capture or save, so the wait for the bridges to exit can be canceled
+  // too.
   desks.close()
-  if outcome is :not_captured(_) and desks.check_for_cancel() { io.print_error(report.canceled) }
+  if outcome is :not_captured(_) | :not_recorded(_) and desks.check_for_cancel() {
+    io.print_error(report.canceled)
+  }
+
   report.exit_code(outcome)
+}
+
+fn print_journal_failure(cause: Str) {
+  io.print_error("recall: the journal couldn't be brought up to date: {cause}")
 }
 
 // The exit code is about the desks, so lost output mustn't change it, as it would after a print.

@@ -3,7 +3,10 @@ import exec
 import json { Json }
 import sim
 import unix
-import server/scenarios { CommandResult, read_file, run_command, start_command, wait, write_file }
+import server/scenarios {
+  CommandResult, main_host, read_file, read_file_bytes, run_command, set_disk_fault, start_command,
+  wait, write_file,
+}
 import ./desk { Desk }
 import ./samples { show }
 import ./stage { Mishap, Mix, Rig, Stage, Stray, soundcheck_mix }
@@ -430,6 +433,13 @@ test "a bad command line or snapshot starts no bridge" with scenarios {
   })
 }
 
+const journal_file = "journal/recalls.journal"
+
+const unfinished = CommandResult {
+  exit_code: 4,
+  stderr: "The last recall is unfinished. Run with --recover.\n",
+}
+
 const in_use = CommandResult { exit_code: 4, stderr: "Another recall is running.\n" }
 
 // Ids only have to differ within a run.
@@ -471,5 +481,124 @@ test "a journal that can't be opened starts no bridge" with scenarios {
     }
 
     expect Exec.calls.is_empty() and read_file("journal") == "set list"
+  })
+}
+
+// Kills the command once two desks have applied their recalls, and the monitor hasn't.
+fn kill_halfway(command: Str) {
+  Stage.forget_ids()
+  Stage.plan_mishap(:monitor, "recall", :hang)
+  process = start_command(command)
+  wait(1s)
+  process.signal(:kill)
+  _ = process.wait_for_exit(1s)
+}
+
+fn fail_revert(desk: Desk) {
+  for _ in 0..2 { Stage.plan_mishap(desk, "revert", :reject) }
+}
+
+test "a kill or exit 3 leaves a run unfinished, and then no recall starts" with scenarios {
+  with_show(() => {
+    if each(false, true) {
+      kill_halfway(journaled)
+    } else {
+      Stage.plan_mishap(:monitor, "recall", :reject)
+      fail_revert(each(Desk.all))
+      expect run_next(journaled).exit_code == 3
+    }
+
+    scenarios.power_loss()
+    started = Exec.calls.size
+    expect run_next(journaled) == unfinished
+    expect Exec.calls.size == started
+  })
+}
+
+test "a run that changed nothing, or was reverted, is finished" with scenarios {
+  with_show(() => {
+    Stage.plan_mishap(:monitor, each("read", "recall"), :reject)
+    expect run_next(journaled).exit_code == 1
+    expect run_next(journaled).exit_code == 0
+  })
+}
+
+test "a cancel while the reverts are being saved sends no recall, and is finished" with scenarios {
+  with_show(() => {
+    Stage.slow_down(:monitor, "read", 1s)
+    process = start_command(journaled)
+    wait(500ms)
+    set_disk_fault(:slow(1s))
+    wait(1s * each(1, 2))
+    process.signal(each(:int, :term))
+    expect process.wait_for_exit(1m) == 1 and process.stderr() == canceled
+    expect Stage.requests().all(((_, kind)) => kind == "read")
+    expect run_next(journaled).exit_code == 0
+  })
+}
+
+test "if the reverts can't be saved, no recall is sent" with scenarios {
+  with_show(() => {
+    Stage.slow_down(:monitor, "read", 1s)
+    process = start_command(journaled)
+    wait(500ms)
+    set_disk_fault(each(:full, :error, :error_after(1)))  // The last leaves the new file in place.
+    expect process.wait_for_exit(1m) == 1
+    expect process.stderr().lines().last_items(2) is [cause, "No desk was changed."]
+      and cause.starts_with("The reverts couldn't be saved: journal")
+    expect Stage.requests().all(((_, kind)) => kind == "read" or kind == "exit")
+  })
+}
+
+test "a save that fails at any step doesn't leave a run that sent nothing unfinished"
+    with scenarios {
+  with_show(() => {
+    Stage.slow_down(:monitor, "read", 1s)
+    process = start_command(journaled)
+    wait(500ms)
+    step = each(0..5)
+    main_host().edit_disk((edit disk) => disk.failing_changes = [step])
+    expect process.wait_for_exit(1m) == 1
+    expect process.stderr().lines().size == 2 and Stage.heard() == soundcheck_mix()
+    expect run_next(journaled).exit_code == 0
+  })
+}
+
+test "if the journal can't be brought up to date, the exit code still tells of the desks"
+    with scenarios {
+  with_show(() => {
+    exit_code = each(0, 1, 3)
+    if exit_code != 0 { Stage.plan_mishap(:monitor, "recall", :reject) }
+    if exit_code == 3 { fail_revert(:foh) }
+    Stage.slow_down(:monitor, "recall", 1s)
+    process = start_command(journaled)
+    wait(500ms)
+    set_disk_fault(:full)
+    expect process.wait_for_exit(1m) == exit_code
+    expect process.stderr().starts_with("recall: the journal couldn't be brought up to date: ")
+    set_disk_fault(:ok)
+    expect run_next(journaled) == unfinished
+  })
+}
+
+test "a damaged journal starts no bridge, and isn't overwritten" with scenarios {
+  with_show(() => {
+    kill_halfway(journaled)
+    whole = read_file_bytes(journal_file) else panic("it was saved")
+    var variants: List<List<u8>> = [whole + [0], List.filled(whole.size, u8(0))]
+    for at in 0..whole.size {
+      var flipped = copy whole
+      flipped[at] ^= 1
+      variants.append([flipped, copy whole[..at]])
+    }
+
+    for damaged in variants {
+      write_file(journal_file, damaged)
+      expect run_command(journaled)
+        == CommandResult { exit_code: 2, stderr: "recall: the journal is damaged\n" }
+      expect read_file_bytes(journal_file) == damaged
+    }
+
+    expect Exec.calls.size == 3
   })
 }

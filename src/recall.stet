@@ -15,6 +15,15 @@ pub port Desks {
   confirmation(desk: Desk) within forever -> confirmed | failed(Fault)
 }
 
+// Keeps what it takes to put the desks back, should the tool die in the middle of a recall.
+pub port Recorder {
+  record(snapshot: Snapshot, states: PerDesk<Settings>) keeps within forever -> saved | failed(Text)
+  finish(outcome: Outcome) keeps within forever -> saved | failed(Text)
+}
+
+// A run that may have left these desks changed. `captured` has its owners and the states it read.
+pub data Unfinished { captured: Snapshot, desks: List<Desk> }
+
 // None stands for a desk that did as it was asked.
 pub type Faults = PerDesk<Fault?>
 
@@ -26,9 +35,16 @@ pub fn is_clear(faults: Faults) -> Bool {
   faults.foh is none and faults.monitor is none and faults.broadcast is none
 }
 
+pub fn failed_desks(faults: Faults) -> List<Desk> {
+  claim every desk: Desk { result.has(desk) == (faults.at(desk) is not none) }
+
+  Desk.all.filter(desk => faults.at(desk) is not none)
+}
+
 pub type Outcome =
   | recalled
   | not_captured(Faults)
+  | not_recorded(cause: Text)
   | canceled(capture: Faults)
   | reverted(recall: Faults, revert: Faults)
 
@@ -72,10 +88,23 @@ pub fn run(snapshot: Snapshot) -> Outcome {
     }
   }
 
-  // A cancel stops the recall, even if it comes while the recalls are being prepared.
+  // No recall is sent until the states that were captured have been recorded.
+  claim Recorder.record.calls.size <= 1 and Recorder.finish never called
+  claim before Desks.recall(_) { Recorder.record returned :saved }
+  claim before Recorder.record(recorded, states) {
+    identical(recorded, snapshot)
+      and Desks.recall never called
+      and last Desks.state(:foh) returned :captured(foh)
+      and last Desks.state(:monitor) returned :captured(monitor)
+      and last Desks.state(:broadcast) returned :captured(broadcast)
+      and identical(states, PerDesk { foh, monitor, broadcast })
+  }
+
+  // A cancel stops the recall, even if it comes while the recalls are being prepared or recorded.
   claim before Desks.recall(_) {
     not (Desks.is_canceled returned :ok(true))
       and after Desks.prepare_recall(_, _) returned _ { Desks.is_canceled returned :ok(false) }
+      and after Recorder.record(_, _) returned _ { Desks.is_canceled returned :ok(false) }
   }
 
   claim (result is :canceled(_))
@@ -102,7 +131,8 @@ pub fn run(snapshot: Snapshot) -> Outcome {
     :recalled => Desks.revert never called and every desk: Desk {
       Desks.recall(desk) called and Desks.confirmation(desk) returned :confirmed
     }
-    :not_captured(_) | :canceled(_) => Desks.recall never called and Desks.revert never called
+    :not_captured(_) | :not_recorded(_) | :canceled(_) =>
+      Desks.recall never called and Desks.revert never called
     :reverted(_, _) => every desk: Desk { Desks.revert(desk) called }
   }
 
@@ -113,6 +143,9 @@ pub fn run(snapshot: Snapshot) -> Outcome {
 
   // It only gives up for a reason, so desks that are all healthy are recalled.
   claim if result is :not_captured(faults) | :reverted(faults, _) { not is_clear(faults) }
+  claim if result is :not_recorded(_) {
+    any Recorder.record(_, _) returned answer { answer is not :saved }
+  }
 
   // A failed or canceled capture names just the desks that failed, each with its own fault.
   claim if result is :not_captured(faults) | :canceled(faults) {
@@ -143,6 +176,13 @@ pub fn run(snapshot: Snapshot) -> Outcome {
   }
 
   for desk in Desk.all { Desks.prepare_recall(desk, snapshot.part_for(desk)) }
+  if is_canceled() { return :canceled(no_faults) }
+  match Recorder.record(snapshot, captured) {
+    :saved => {}
+    :failed(cause) => return :not_recorded(cause)
+    :timed_out | :canceled | :malformed => return :not_recorded("it timed out")
+  }
+
   if is_canceled() { return :canceled(no_faults) }
   started = start(captured)
   faults = confirmations()

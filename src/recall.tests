@@ -1,4 +1,5 @@
 import json
+import ./journal { NoJournal }
 import ./samples { show, soundcheck }
 
 // Desks that do all that they're asked. A test makes one fail by setting its next answer.
@@ -14,7 +15,7 @@ WillingDesks is Desks {
   fn confirmation(self, _desk: Desk) -> Desks.confirmation { :confirmed }
 }
 
-with Desks = WillingDesks {}
+with Desks = WillingDesks {}, Recorder = NoJournal {}
 
 fn state_before(desk: Desk) -> Settings {
   json.try_decode<Settings>(soundcheck(desk)) else panic("the sample is valid")
@@ -67,6 +68,19 @@ test "nothing is sent if the recall would set what a revert couldn't put back" {
 test "nothing is sent after a cancel, even if every state was captured" {
   Desks.is_canceled.answer_next(:ok(true))
   expect recall_show() == :canceled(no_faults)
+  expect Desks.recall never called and Desks.revert never called
+}
+
+test "the states are recorded before any recall is sent" {
+  expect recall_show() == :recalled
+  expect before Desks.recall(_) { Recorder.record returned :saved }
+  recorded = Recorder.record.calls[0].args.states
+  expect Desk.all.all(desk => json.encode(recorded.at(desk)) == soundcheck(desk))
+}
+
+test "nothing is sent if the states can't be recorded" {
+  Recorder.record.answer_next(each(:failed("the disk is full"), :timed_out))
+  expect recall_show() is :not_recorded(_)
   expect Desks.recall never called and Desks.revert never called
 }
 
@@ -152,7 +166,7 @@ test "a revert that fails is sent again, to that desk alone" {
 test "whatever is lost or late, all desks confirm or all are sent their revert" {
   match simulate(() => recall_show()) {
     :recalled => expect Desk.all.all(desk => Desks.confirmation(desk) returned :confirmed)
-    :not_captured(_) | :canceled(_) => expect Desks.recall never called
+    :not_captured(_) | :not_recorded(_) | :canceled(_) => expect Desks.recall never called
     :reverted(_, _) => expect Desk.all.all(desk => Desks.revert(desk) called)
   }
 }

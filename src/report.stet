@@ -1,7 +1,7 @@
 // Tells the engineer how a recall ended.
 import json
 import ./desk { Desk, Fault }
-import ./recall { Faults, Outcome, is_clear }
+import ./recall { Faults, Outcome, failed_desks, is_clear }
 
 pub const canceled = "The recall was canceled.\nNo desk was changed."
 
@@ -13,7 +13,7 @@ pub fn exit_code(outcome: Outcome) -> u8 {
 
   match outcome {
     :recalled => 0
-    :not_captured(_) | :canceled(_) => 1
+    :not_captured(_) | :not_recorded(_) | :canceled(_) => 1
     :reverted(_, faults) => if is_clear(faults) { 1 } else { 3 }
   }
 }
@@ -22,6 +22,7 @@ pub fn text(outcome: Outcome) -> Text {
   lines: List<Text> = match outcome {
     :recalled => ["All three desks confirmed the snapshot."]
     :not_captured(faults) => fault_lines("capture", faults) + ["No desk was changed."]
+    :not_recorded(cause) => ["The reverts couldn't be saved: {cause}", "No desk was changed."]
     :canceled(faults) => fault_lines("capture", faults) + [canceled]
     :reverted(recall, revert) =>
       fault_lines("recall", recall) + fault_lines("revert", revert) + [revert_summary(revert)]
@@ -32,7 +33,7 @@ pub fn text(outcome: Outcome) -> Text {
 
 fn revert_summary(faults: Faults) -> Text {
   if is_clear(faults) { return "All three desks were reverted." }
-  unrestored = Desk.all.filter(desk => faults.at(desk) is not none).map(desk => desk.name)
+  unrestored = failed_desks(faults).map(desk => desk.name)
   "THE DESKS MAY DISAGREE. Check by hand: {unrestored.join(", ")}."
 }
 
