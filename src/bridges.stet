@@ -32,7 +32,7 @@ pub type Bridges {
 }
   claim every method { @last_id >= old @last_id }
 
-  // From the first recall on, no signal cuts a wait short.
+  // From the first recall or revert on, no signal cuts a wait short.
   claim every method {
     if old @phase is :recalling { @phase is :recalling }
   }
@@ -46,7 +46,6 @@ pub fn Bridges.new(take commands: PerDesk<Command>, timeout: Duration) -> Bridge
 pub Bridges is Desks {
   fn request_state(edit self, desk: Desk) { @queue(desk, :read) }
   fn is_canceled(edit self) -> Desks.is_canceled { :ok(@check_for_cancel()) }
-  fn revert(edit self, desk: Desk, settings: Settings) { @queue(desk, :revert(settings)) }
 
   fn prepare_recall(edit self, desk: Desk, settings: Settings) {
     _ = @exchanges.swap_remove(desk)  // This frees its copy of the state, which may be huge.
@@ -56,6 +55,11 @@ pub Bridges is Desks {
   fn recall(edit self, desk: Desk) {
     @phase = :recalling
     @exchanges[desk] = @prepared.swap_remove(desk) else panic("the recall was prepared")
+  }
+
+  fn revert(edit self, desk: Desk, settings: Settings) {
+    @phase = :recalling  // A recovery begins here.
+    @queue(desk, :revert(settings))
   }
 
   fn state(edit self, desk: Desk) -> Desks.state {

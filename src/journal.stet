@@ -5,7 +5,7 @@ import crc
 import io
 import ./desk { PerDesk, Settings }
 import ./history { History }
-import ./recall { Outcome, Recorder }
+import ./recall { Faults, Outcome, Recorder }
 import ./snapshot { Snapshot }
 
 const file_name = "recalls.journal"
@@ -42,6 +42,13 @@ pub Journal is Recorder {
     @save() catch e { return :failed(e.unquoted()) }
     :saved
   }
+}
+
+pub fn Journal.note_recovery(edit self, faults: Faults) {
+  require @history.unfinished is not none
+
+  @history.note_reverts(faults)
+  @save()
 }
 
 fn Journal.save(self) {

@@ -10,20 +10,26 @@ import unix
 import ./bridges { Bridges }
 import ./desk { PerDesk }
 import ./interrupts { Interrupts, StopSignals }
-import ./journal { NoJournal, Unusable }
+import ./journal { Journal, NoJournal, Unusable }
 import ./recall { Desks, Recorder }
 import ./report
-import ./snapshot
+import ./snapshot { Snapshot }
 
 // Recalls a snapshot on all three desks, and reverts them all if any of them fails.
 data Options {
-  snapshot: cli.File,
+  snapshot: cli.File?,
   foh: cli.Setting,        // the front-of-house desk's bridge
   monitor: cli.Setting,    // the monitor desk's bridge
   broadcast: cli.Setting,  // the broadcast desk's bridge
   timeout: Timeout = 5s,   // how long a bridge has for each answer
   journal: cli.File?,      // where to keep what's needed to undo and recover
+  recover: Bool,           // put the desks back after an unfinished run, in place of SNAPSHOT
 }
+  where journal is not none or not recover, "--recover needs --journal",
+    snapshot is none or not recover, "--recover replaces SNAPSHOT",
+    snapshot is not none or recover, "too few arguments for SNAPSHOT: expected 1"
+
+type Job = recall(Snapshot) | recover
 
 type Timeout = Duration where it > 0s, "must be more than 0s"
 
@@ -45,22 +51,30 @@ fn bridge_commands(options: Options) -> PerDesk<Command> {
 }
 
 fn main() -> u8 {
-  // The one recall is of the snapshot that was accepted, and no bridge starts outside it.
-  claim recall.run.calls.size <= 1
+  // The one recall is of the snapshot that was accepted, and no bridge starts outside it or the
+  // one recovery.
+  claim recall.run.calls.size + recall.recover.calls.size <= 1
   claim before recall.run(show) {
     any snapshot.parse(_) returned parsed { identical(show, parsed) }
   }
 
-  claim never uses exec.start except [recall.run]
+  claim never uses exec.start except [recall.run, recall.recover]
 
   // The exit code is the one for how the recall ended.
   claim every recall.run(_) returned outcome { result == report.exit_code(outcome) }
-  claim recall.run called or result is 2 | 4 or cli.read<Options> failed
+  claim every recall.recover(_) returned faults { result == report.recovery_exit_code(faults) }
+  claim recall.run called
+    or recover_and_report called
+    or result is 2 | 4
+    or cli.read<Options> failed
 
   options = cli.read<Options>("recall") catch e { return cli.report(e) }
-  source = io.read(options.snapshot.path()) catch e { return io.report(2, "recall: {e}") }
-  show = snapshot.parse(source) catch e {
-    return io.report(2, "recall: invalid snapshot: {system.unquoted_line(e.message())}")
+  job = read_job(options) catch e {
+    return match e {
+      io.Error(cause) => io.report(2, "recall: {cause}")
+      snapshot.Invalid(why) =>
+        io.report(2, "recall: invalid snapshot: {system.unquoted_line(why.message())}")
+    }
   }
 
   // To stop or pause halfway would leave the desks in disagreement, and the timeout bounds every
@@ -68,16 +82,20 @@ fn main() -> u8 {
   catchable = unix.SignalKind.all.filter(signal => signal.can_be_received)
   sockets.receive_signals(catchable, queue => {
     with Interrupts = StopSignals { queue } {
-      match options.journal {
-        some(folder) => run_with_journal(folder.path(), show, options)
-        none => with Recorder = NoJournal {} { recall_and_report(show, options) }
-      }
+      if options.journal is some(folder) { return run_with_journal(folder.path(), job, options) }
+      :recall(show) = job else panic("the other jobs need a journal")
+      with Recorder = NoJournal {} { recall_and_report(show, options) }
     }
   })
 }
 
-fn run_with_journal(folder: Path, show: snapshot.Snapshot, options: Options) -> u8 {
-  proved require show.has_owners_gains()
+fn read_job(options: Options) -> Job {
+  file = options.snapshot else return :recover
+  :recall(snapshot.parse(io.read(file.path())))
+}
+
+fn run_with_journal(folder: Path, job: Job, options: Options) -> u8 {
+  proved require if job is :recall(show) { show.has_owners_gains() }
 
   var opened = journal.open(folder) catch e {
     return match e {
@@ -87,14 +105,34 @@ fn run_with_journal(folder: Path, show: snapshot.Snapshot, options: Options) -> 
     }
   }
 
-  if opened.history.unfinished is not none {
-    return io.report(4, "The last recall is unfinished. Run with --recover.")
+  match job {
+    :recover => recover_and_report(edit opened, options)
+    _ if opened.history.unfinished is not none =>
+      io.report(4, "The last recall is unfinished. Run with --recover.")
+    :recall(show) => with Recorder = edit opened { recall_and_report(show, options) }
   }
-
-  with Recorder = edit opened { recall_and_report(show, options) }
 }
 
-fn recall_and_report(show: snapshot.Snapshot, options: Options) -> u8 {
+fn recover_and_report(edit opened: Journal, options: Options) -> u8 {
+  unfinished = opened.history.unfinished else {
+    print_success("There is nothing to recover.")
+    return 0
+  }
+
+  var desks = Bridges.new(bridge_commands(options), options.timeout)
+  faults = with Desks = edit desks { recall.recover(unfinished) }
+  opened.note_recovery(faults) catch e { print_journal_failure(e.unquoted()) }
+  if recall.is_clear(faults) {
+    print_success(report.recovery_text(faults))
+  } else {
+    io.print_error(report.recovery_text(faults))
+  }
+
+  desks.close()
+  report.recovery_exit_code(faults)
+}
+
+fn recall_and_report(show: Snapshot, options: Options) -> u8 {
   proved require show.has_owners_gains()
 
   var desks = Bridges.new(bridge_commands(options), options.timeout)

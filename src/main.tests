@@ -15,6 +15,7 @@ with Stage = Rig.new()
 
 const arguments = "show.json --foh bridge --monitor bridge --broadcast bridge"
 const journaled = "{arguments} --journal journal"
+const recovery = journaled.replace("show.json", "--recover")
 const canceled = "The recall was canceled.\nNo desk was changed.\n"
 
 fn with_show(story: fn()) {
@@ -600,5 +601,111 @@ test "a damaged journal starts no bridge, and isn't overwritten" with scenarios 
     }
 
     expect Exec.calls.size == 3
+  })
+}
+
+const recovered = CommandResult { stdout: "All three desks were reverted.\n" }
+const nothing_to_recover = CommandResult { stdout: "There is nothing to recover.\n" }
+
+// Runs the command, and returns its result with the requests that it made, sorted by desk.
+fn run_and_list(command: Str) -> (CommandResult, List<(Desk, Text)>) {
+  earlier = Stage.requests().size
+  ran = run_next(command)
+  requests = Stage.requests()[earlier..].filter(((_, kind)) => kind != "exit")
+  (ran, requests.sorted_by(((desk, _)) => Int(desk)))
+}
+
+test "a recovery puts back a recall that was killed halfway, and reads no state" with scenarios {
+  with_show(() => {
+    Stage.show_stale_gain(:broadcast, "vocal", "45")
+    kill_halfway(journaled)
+    expect Stage.heard() != soundcheck_mix() and Stage.heard() != show_mix()
+    Stage.slow_down(each(Desk.all), "revert", 1s)
+    expect run_and_list(recovery) == (recovered, Desk.all.map(desk => (desk, "revert")))
+    wait(2h)
+    expect Stage.heard() == soundcheck_mix()
+    expect run_next(recovery) == nothing_to_recover
+    expect run_next(journaled).exit_code == 0
+  })
+}
+
+test "with nothing unfinished, a recovery starts no bridge" with scenarios {
+  with_show(() => {
+    expect run_next(recovery) == nothing_to_recover
+    expect Exec.calls.is_empty()
+  })
+}
+
+test "each exit 3 narrows the recovery to the desks that it says to check" with scenarios {
+  with_show(() => {
+    Stage.plan_mishap(:monitor, "recall", :reject)
+    for desk in [Desk.foh, :broadcast] { fail_revert(desk) }
+    expect run_next(journaled).stderr.ends_with("Check by hand: foh, broadcast.\n")
+
+    fail_revert(:broadcast)
+    (ran, requests) = run_and_list(recovery)
+    expect requests == [(:foh, "revert"), (:broadcast, "revert"), (:broadcast, "revert")]
+    expect ran.exit_code == 3
+      and ran.stdout == ""
+      and ran.stderr.lines() == [
+        "broadcast: revert failed: {reason_for(:reject)}",
+        "THE DESKS MAY DISAGREE. Check by hand: broadcast.",
+      ]
+
+    expect run_next(journaled) == unfinished
+    started = Exec.calls.size
+    expect run_and_list(recovery) == (recovered, [(:broadcast, "revert")])
+    expect Exec.calls.size == started + 1
+  })
+}
+
+test "a recovery survives one mishap" (desk: Desk, mishap: Mishap) with scenarios {
+  with_show(() => {
+    kill_halfway(journaled)
+    Stage.plan_mishap(desk, "revert", mishap)
+    expect run_next(recovery) == recovered
+    expect Stage.heard() == soundcheck_mix()
+  })
+}
+
+test "a recovery ignores signals, and keeps other runs out" with scenarios {
+  with_show(() => {
+    kill_halfway(journaled)
+    Stage.forget_ids()
+    Stage.slow_down(:foh, "revert", 4s)
+    process = start_command(recovery)
+    wait(1s)
+    process.signal(each(unix.SignalKind.all.filter(kind => kind.can_be_received)))
+    expect run_command(recovery) == in_use and run_command(journaled) == in_use
+    expect process.wait_for_exit(1m) == 0 and process.stderr() == ""
+    expect Stage.heard() == soundcheck_mix()
+  })
+}
+
+test "a recovery that can't be noted says so, and can be run again" with scenarios {
+  with_show(() => {
+    kill_halfway(journaled)
+    set_disk_fault(:full)
+    ran = run_next(recovery)
+    expect ran.exit_code == 0 and ran.stdout == recovered.stdout
+    expect ran.stderr.starts_with("recall: the journal couldn't be brought up to date: ")
+    set_disk_fault(:ok)
+    expect run_next(recovery) == recovered
+  })
+}
+
+test "any other mix of options starts no bridge, and makes no journal" with scenarios {
+  (words, message) = each(
+    ("", "too few arguments for SNAPSHOT: expected 1"),
+    ("--journal journal", "too few arguments for SNAPSHOT: expected 1"),
+    ("--recover", "--recover needs --journal"),
+    ("show.json --recover --journal journal", "--recover replaces SNAPSHOT"),
+  )
+
+  with_show(() => {
+    expect run_command(arguments.replace("show.json", words))
+      == CommandResult { exit_code: 2, stderr: "recall: {message} (see --help)\n" }
+    expect Exec.calls.is_empty()
+    expect not main_host().edit_disk(disk => disk.is_folder("journal"))
   })
 }

@@ -185,7 +185,7 @@ pub fn run(snapshot: Snapshot) -> Outcome {
 
   if is_canceled() { return :canceled(no_faults) }
   started = start(captured)
-  faults = confirmations()
+  faults = confirmations(Desk.all)
   if is_clear(faults) {
     started.commit()
     :recalled
@@ -264,20 +264,58 @@ fn Started.commit(take self) { Started { .. } = take self }
 // The desk that failed is reverted too, since it may have applied some of its part.
 fn Started.revert(take self, snapshot: Snapshot) -> Faults {
   Started { captured } = take self
-  for desk in Desk.all { Desks.revert(desk, snapshot.revert_for(desk, captured)) }
-  faults = confirmations()
+  revert_desks(Desk.all, desk => Desks.revert(desk, snapshot.revert_for(desk, captured)))
+}
+
+// Puts back the desks that an unfinished run may have left changed.
+pub fn recover(unfinished: Unfinished) -> Faults {
+  claim Desks.request_state never called and Desks.recall never called
+
+  // Just those desks are sent a revert, which has no gain that its desk doesn't own.
+  claim every desk in unfinished.desks { Desks.revert(desk) called }
+  claim before Desks.revert(desk, settings) {
+    unfinished.desks.has(desk) and identical(settings, unfinished.captured.part_for(desk))
+  }
+
+  // A desk only counts as restored if it confirmed after its latest revert, and only a desk that
+  // failed is blamed.
+  claim after Desks.revert(desk, _) returned _ {
+    result.at(desk) is not none or Desks.confirmation(desk) returned :confirmed
+  }
+
+  claim every desk: Desk {
+    if unfinished.desks.has(desk) {
+      last Desks.confirmation(desk) returned answer and explains(result.at(desk), answer)
+    } else {
+      result.at(desk) is none
+    }
+  }
+
+  revert_desks(unfinished.desks, desk => Desks.revert(desk, unfinished.captured.part_for(desk)))
+}
+
+fn revert_desks(desks: [Desk], send_revert: fn(Desk)) -> Faults {
+  for desk in Desk.all {
+    if desks.has(desk) { send_revert(desk) }
+  }
+
+  faults = confirmations(desks)
   if is_clear(faults) { return faults }
 
   // A bridge may have died just as its revert was sent, and a new one can still deliver it.
   for desk in Desk.all {
-    if faults.at(desk) is not none { Desks.revert(desk, snapshot.revert_for(desk, captured)) }
+    if faults.at(desk) is not none { send_revert(desk) }
   }
 
-  confirmations()
+  confirmations(desks)
 }
 
-fn confirmations() -> Faults {
-  PerDesk { foh: fault_of(:foh), monitor: fault_of(:monitor), broadcast: fault_of(:broadcast) }
+fn confirmations(asked: [Desk]) -> Faults {
+  PerDesk {
+    foh: if asked.has(:foh) { fault_of(:foh) } else { none },
+    monitor: if asked.has(:monitor) { fault_of(:monitor) } else { none },
+    broadcast: if asked.has(:broadcast) { fault_of(:broadcast) } else { none },
+  }
 }
 
 fn fault_of(desk: Desk) -> Fault? {

@@ -31,6 +31,16 @@ pub fn text(outcome: Outcome) -> Text {
   lines.join("\n")
 }
 
+pub fn recovery_exit_code(faults: Faults) -> u8 {
+  claim result == if every desk: Desk { faults.at(desk) is none } { 0 } else { 3 }
+
+  if is_clear(faults) { 0 } else { 3 }
+}
+
+pub fn recovery_text(faults: Faults) -> Text {
+  (fault_lines("revert", faults) + [revert_summary(faults)]).join("\n")
+}
+
 fn revert_summary(faults: Faults) -> Text {
   if is_clear(faults) { return "All three desks were reverted." }
   unrestored = failed_desks(faults).map(desk => desk.name)
