@@ -48,6 +48,14 @@ pub fn Settings.name_missing_from(self, other: Settings) -> Text? {
   none
 }
 
+// Returns these settings without those that `other` lacks.
+pub fn Settings.limited_to(self, other: Settings) -> Settings {
+  var kept = copy self
+  kept.gains.retain((preamp, _) => other.gains.has(preamp))
+  kept.controls.retain((name, _) => other.controls.has(name))
+  kept
+}
+
 // Gains are compared as they were written, so 20 and 20.0 differ.
 pub fn Settings.disputes(self, preamp: Text, gain: json.Number) -> Bool {
   @gains.get(preamp) is some(own) and own != gain

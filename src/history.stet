@@ -1,10 +1,21 @@
 // What the journal holds, and how each run changes it.
 import bytes { Bytes }
+import json
 import ./desk { Desk }
-import ./recall { Faults, Outcome, Unfinished, failed_desks }
+import ./recall { Faults, Outcome, Purpose, Unfinished, failed_desks }
 import ./snapshot { Snapshot }
 
-pub type History { pub readonly unfinished: Unfinished? = none }
+const max_undos = 10
+
+pub type History {
+  pub readonly unfinished: Unfinished? = none,
+
+  // The snapshots that take back the latest confirmed recalls, oldest first. They stay as JSON,
+  // since they can be huge and a run needs at most one.
+  pub readonly undos: List<Text> = [],
+}
+  claim @undos.size <= 10
+  claim every method except [end] { @undos == old @undos }
 
 pub History is Bytes { is_saved = true }
 
@@ -21,12 +32,33 @@ pub fn History.begin(edit self, take captured: Snapshot) {
 }
 
 // Notes how the run that was begun has ended.
-pub fn History.end(edit self, outcome: Outcome) {
+pub fn History.end(edit self, purpose: Purpose, recalled: Snapshot, outcome: Outcome) {
   require @unfinished is not none
   claim if outcome is :reverted(_, faults) {
     is_narrowed(old @unfinished, @unfinished, faults)
   } else {
     @unfinished is none
+  }
+
+  // Only a confirmed run changes what can be undone, and there's no redo.
+  claim match (outcome, purpose) {
+    (:recalled, :recall) => old @unfinished is some(run)
+      and @undos.last() is some(latest)
+      and latest == json.encode(recalled.undo(run.captured.desks))
+      and @undos[..@undos.size - 1] == (old @undos).last_items(9)
+    (:recalled, :undo) => @undos == (old @undos).first_items(max(old @undos.size - 1, 0))
+    else => @undos == old @undos
+  }
+
+  if outcome is :recalled {
+    run = @unfinished else panic("a run is unfinished")
+    match purpose {
+      :recall => {
+        if @undos.size == max_undos { _ = @undos.remove(0) }
+        @undos.push(json.encode(recalled.undo(run.captured.desks)))
+      }
+      :undo => _ = @undos.pop() else panic("the undo came from here")
+    }
   }
 
   match outcome {

@@ -5,7 +5,7 @@ import crc
 import io
 import ./desk { PerDesk, Settings }
 import ./history { History }
-import ./recall { Faults, Outcome, Recorder }
+import ./recall { Faults, Outcome, Purpose, Recorder }
 import ./snapshot { Snapshot }
 
 const file_name = "recalls.journal"
@@ -36,9 +36,9 @@ pub Journal is Recorder {
     :saved
   }
 
-  fn finish(edit self, outcome: Outcome) -> Recorder.finish {
+  fn finish(edit self, purpose: Purpose, snapshot: Snapshot, outcome: Outcome) -> Recorder.finish {
     if @history.unfinished is none { return :saved }  // The run ended before it was recorded.
-    @history.end(outcome)
+    @history.end(purpose, snapshot, outcome)
     @save() catch e { return :failed(e.unquoted()) }
     :saved
   }
@@ -83,5 +83,7 @@ pub data NoJournal {}
 
 pub NoJournal is Recorder {
   fn record(self, _snapshot: Snapshot, _states: PerDesk<Settings>) -> Recorder.record { :saved }
-  fn finish(self, _outcome: Outcome) -> Recorder.finish { :saved }
+  fn finish(self, _purpose: Purpose, _snapshot: Snapshot, _outcome: Outcome) -> Recorder.finish {
+    :saved
+  }
 }

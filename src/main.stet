@@ -11,7 +11,7 @@ import ./bridges { Bridges }
 import ./desk { PerDesk }
 import ./interrupts { Interrupts, StopSignals }
 import ./journal { Journal, NoJournal, Unusable }
-import ./recall { Desks, Recorder }
+import ./recall { Desks, Purpose, Recorder }
 import ./report
 import ./snapshot { Snapshot }
 
@@ -23,13 +23,17 @@ data Options {
   broadcast: cli.Setting,  // the broadcast desk's bridge
   timeout: Timeout = 5s,   // how long a bridge has for each answer
   journal: cli.File?,      // where to keep what's needed to undo and recover
+  undo: Bool,              // take back the latest recall, in place of SNAPSHOT
   recover: Bool,           // put the desks back after an unfinished run, in place of SNAPSHOT
 }
-  where journal is not none or not recover, "--recover needs --journal",
-    snapshot is none or not recover, "--recover replaces SNAPSHOT",
-    snapshot is not none or recover, "too few arguments for SNAPSHOT: expected 1"
+  where journal is not none or not (undo or recover), "--undo and --recover need --journal",
+    snapshot is not none or undo or recover, "too few arguments for SNAPSHOT: expected 1",
+    [snapshot is not none, undo, recover].count(is_given => is_given) <= 1,
+    "give just one of SNAPSHOT, --undo and --recover"
 
-type Job = recall(Snapshot) | recover
+const damage_report: LogLine = "recall: the journal is damaged"
+
+type Job = recall(Snapshot) | undo | recover
 
 type Timeout = Duration where it > 0s, "must be more than 0s"
 
@@ -84,13 +88,13 @@ fn main() -> u8 {
     with Interrupts = StopSignals { queue } {
       if options.journal is some(folder) { return run_with_journal(folder.path(), job, options) }
       :recall(show) = job else panic("the other jobs need a journal")
-      with Recorder = NoJournal {} { recall_and_report(show, options) }
+      with Recorder = NoJournal {} { recall_and_report(:recall, show, options) }
     }
   })
 }
 
 fn read_job(options: Options) -> Job {
-  file = options.snapshot else return :recover
+  file = options.snapshot else return if options.undo { :undo } else { :recover }
   :recall(snapshot.parse(io.read(file.path())))
 }
 
@@ -100,7 +104,7 @@ fn run_with_journal(folder: Path, job: Job, options: Options) -> u8 {
   var opened = journal.open(folder) catch e {
     return match e {
       Unusable(:in_use) => io.report(4, "Another recall is running.")
-      Unusable(:damaged) => io.report(2, "recall: the journal is damaged")
+      Unusable(:damaged) => io.report(2, damage_report)
       io.Error(cause) => io.report(2, "recall: the journal can't be opened: {cause}")
     }
   }
@@ -109,7 +113,12 @@ fn run_with_journal(folder: Path, job: Job, options: Options) -> u8 {
     :recover => recover_and_report(edit opened, options)
     _ if opened.history.unfinished is not none =>
       io.report(4, "The last recall is unfinished. Run with --recover.")
-    :recall(show) => with Recorder = edit opened { recall_and_report(show, options) }
+    :recall(show) => with Recorder = edit opened { recall_and_report(:recall, show, options) }
+    :undo => {
+      source = opened.history.undos.last() else return io.report(2, "There is nothing to undo.")
+      undo = snapshot.parse(source) catch _ { return io.report(2, damage_report) }
+      with Recorder = edit opened { recall_and_report(:undo, undo, options) }
+    }
   }
 }
 
@@ -132,7 +141,7 @@ fn recover_and_report(edit opened: Journal, options: Options) -> u8 {
   report.recovery_exit_code(faults)
 }
 
-fn recall_and_report(show: Snapshot, options: Options) -> u8 {
+fn recall_and_report(purpose: Purpose, show: Snapshot, options: Options) -> u8 {
   proved require show.has_owners_gains()
 
   var desks = Bridges.new(bridge_commands(options), options.timeout)
@@ -140,16 +149,16 @@ fn recall_and_report(show: Snapshot, options: Options) -> u8 {
 
   // First, so that the report is the last thing written.
   if outcome is :canceled(_) { desks.kill() }
-  match Recorder.finish(outcome) {
+  match Recorder.finish(purpose, show, outcome) {
     :saved => {}
     :failed(cause) => print_journal_failure(cause)
     :timed_out | :canceled | :malformed => print_journal_failure("it timed out")
   }
 
   if outcome is :recalled {
-    print_success(report.text(outcome))
+    print_success(report.text(outcome, purpose))
   } else {
-    io.print_error(report.text(outcome))
+    io.print_error(report.text(outcome, purpose))
   }
 
   // No recall follows a failed capture or save, so the wait for the bridges to exit can be canceled

@@ -16,6 +16,7 @@ with Stage = Rig.new()
 const arguments = "show.json --foh bridge --monitor bridge --broadcast bridge"
 const journaled = "{arguments} --journal journal"
 const recovery = journaled.replace("show.json", "--recover")
+const undo = journaled.replace("show.json", "--undo")
 const canceled = "The recall was canceled.\nNo desk was changed.\n"
 
 fn with_show(story: fn()) {
@@ -511,7 +512,7 @@ test "a kill or exit 3 leaves a run unfinished, and then no recall starts" with 
 
     scenarios.power_loss()
     started = Exec.calls.size
-    expect run_next(journaled) == unfinished
+    expect run_next(journaled) == unfinished and run_next(undo) == unfinished
     expect Exec.calls.size == started
   })
 }
@@ -593,9 +594,9 @@ test "a damaged journal starts no bridge, and isn't overwritten" with scenarios 
       variants.append([flipped, copy whole[..at]])
     }
 
-    for damaged in variants {
+    for turn, damaged in variants {
       write_file(journal_file, damaged)
-      expect run_command(journaled)
+      expect run_command([journaled, undo, recovery][turn % 3])
         == CommandResult { exit_code: 2, stderr: "recall: the journal is damaged\n" }
       expect read_file_bytes(journal_file) == damaged
     }
@@ -698,8 +699,11 @@ test "any other mix of options starts no bridge, and makes no journal" with scen
   (words, message) = each(
     ("", "too few arguments for SNAPSHOT: expected 1"),
     ("--journal journal", "too few arguments for SNAPSHOT: expected 1"),
-    ("--recover", "--recover needs --journal"),
-    ("show.json --recover --journal journal", "--recover replaces SNAPSHOT"),
+    ("--undo", "--undo and --recover need --journal"),
+    ("--recover", "--undo and --recover need --journal"),
+    ("show.json --undo --journal journal", "give just one of SNAPSHOT, --undo and --recover"),
+    ("show.json --recover --journal journal", "give just one of SNAPSHOT, --undo and --recover"),
+    ("--undo --recover --journal journal", "give just one of SNAPSHOT, --undo and --recover"),
   )
 
   with_show(() => {
@@ -707,5 +711,74 @@ test "any other mix of options starts no bridge, and makes no journal" with scen
       == CommandResult { exit_code: 2, stderr: "recall: {message} (see --help)\n" }
     expect Exec.calls.is_empty()
     expect not main_host().edit_disk(disk => disk.is_folder("journal"))
+  })
+}
+
+const undone = CommandResult { stdout: "All three desks confirmed the undo.\n" }
+const nothing_to_undo = CommandResult { exit_code: 2, stderr: "There is nothing to undo.\n" }
+
+test "an undo takes back just what the recall set, at its owner's reading" with scenarios {
+  with_show(() => {
+    Stage.show_stale_gain(:broadcast, "vocal", "45")
+    Stage.show_stale_gain(:foh, "kick", "46")
+    expect run_next(journaled).exit_code == 0
+    Stage.move_by_hand("foh eq", "[100,0.70]")
+    Stage.move_by_hand("foh fader", "2")
+    Stage.slow_down(each(Desk.all), "recall", 1s)
+    expect run_next(undo) == undone
+
+    var expected = soundcheck_mix()
+    expected["foh eq"] = "[100,0.70]"
+    expect Stage.heard() == expected
+    expect run_and_list(undo) == (nothing_to_undo, []) and Exec.calls.size == 6
+  })
+}
+
+test "each undo goes one recall further back, for the latest ten" with scenarios {
+  with_show(() => {
+    for fader in 1..=12 {
+      write_file("show.json", show.replace("-3", "{fader}"))
+      expect run_next(journaled).exit_code == 0
+    }
+
+    // This one isn't confirmed, so it doesn't push out the oldest.
+    kill_halfway(journaled)
+    expect run_next(recovery) == recovered
+    for fader in reverse 2..12 {
+      expect run_next(undo) == undone
+      expect Stage.heard().get("foh fader") == "{fader}"
+    }
+
+    expect run_next(undo) == nothing_to_undo
+  })
+}
+
+test "an undo that isn't confirmed is put back, and can be tried again" with scenarios {
+  with_show(() => {
+    expect run_next(journaled).exit_code == 0
+    match each("rejected", "killed", "canceled") {
+      "rejected" => {
+        Stage.plan_mishap(:foh, "recall", :reject)
+        expect run_next(undo) == CommandResult {
+          exit_code: 1,
+          stderr: "foh: recall failed: {reason_for(:reject)}\nAll three desks were reverted.\n",
+        }
+      }
+      "killed" => {
+        kill_halfway(undo)
+        expect run_next(undo) == unfinished and run_next(recovery) == recovered
+      }
+      else => {
+        Stage.forget_ids()
+        Stage.plan_mishap(:foh, "read", :hang)
+        process = start_command(undo)
+        wait(1s)
+        process.signal(:int)
+        expect process.wait_for_exit(1m) == 1 and process.stderr() == canceled
+      }
+    }
+
+    expect Stage.heard() == show_mix()
+    expect run_next(undo) == undone and Stage.heard() == soundcheck_mix()
   })
 }

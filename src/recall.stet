@@ -18,8 +18,12 @@ pub port Desks {
 // Keeps what it takes to put the desks back, should the tool die in the middle of a recall.
 pub port Recorder {
   record(snapshot: Snapshot, states: PerDesk<Settings>) keeps within forever -> saved | failed(Text)
-  finish(outcome: Outcome) keeps within forever -> saved | failed(Text)
+  finish(purpose: Purpose, snapshot: Snapshot, outcome: Outcome) keeps within forever
+    -> saved | failed(Text)
 }
+
+// An undo is a recall of a snapshot that comes from the journal.
+pub type Purpose = recall | undo
 
 // A run that may have left these desks changed. `captured` has its owners and the states it read.
 pub data Unfinished { captured: Snapshot, desks: List<Desk> }

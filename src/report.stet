@@ -1,7 +1,7 @@
 // Tells the engineer how a recall ended.
 import json
 import ./desk { Desk, Fault }
-import ./recall { Faults, Outcome, failed_desks, is_clear }
+import ./recall { Faults, Outcome, Purpose, failed_desks, is_clear }
 
 pub const canceled = "The recall was canceled.\nNo desk was changed."
 
@@ -18,8 +18,9 @@ pub fn exit_code(outcome: Outcome) -> u8 {
   }
 }
 
-pub fn text(outcome: Outcome) -> Text {
+pub fn text(outcome: Outcome, purpose: Purpose = :recall) -> Text {
   lines: List<Text> = match outcome {
+    :recalled if purpose is :undo => ["All three desks confirmed the undo."]
     :recalled => ["All three desks confirmed the snapshot."]
     :not_captured(faults) => fault_lines("capture", faults) + ["No desk was changed."]
     :not_recorded(cause) => ["The reverts couldn't be saved: {cause}", "No desk was changed."]

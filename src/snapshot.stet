@@ -105,3 +105,29 @@ pub fn Snapshot.revert_for(self, desk: Desk, states: PerDesk<Settings>) -> Setti
 
   revert
 }
+
+// Returns the snapshot that takes this one back, given the desks' states from before it. It has the
+// same owners, and sets just what this one sets.
+pub fn Snapshot.undo(self, states: PerDesk<Settings>) -> Snapshot {
+  claim identical(result.owners, @owners)
+  claim every desk: Desk {
+    is_read_back(result.part_for(desk), @part_for(desk), states.at(desk))
+  }
+
+  desks = PerDesk {
+    foh: states.foh.limited_to(@part_for(:foh)),
+    monitor: states.monitor.limited_to(@part_for(:monitor)),
+    broadcast: states.broadcast.limited_to(@part_for(:broadcast)),
+  }
+
+  Snapshot { owners: @owners, desks }
+}
+
+// `undo` has the state's value for each setting in `part`, and nothing else.
+spec fn is_read_back(undo: Settings, part: Settings, state: Settings) -> Bool {
+  every name: Text {
+    undo.gains.get(name) == (if part.gains.has(name) { state.gains.get(name) } else { none })
+      and undo.controls.get(name)
+        == (if part.controls.has(name) { state.controls.get(name) } else { none })
+  }
+}

@@ -56,6 +56,7 @@ pub type Rig {
 
 pub shared port Stage = Rig {
   heard,
+  move_by_hand,
   requests,
   plan_mishap,
   plan_stray,
@@ -94,6 +95,7 @@ pub fn Rig.new() -> Rig { Rig { mix: soundcheck_mix() } }
 
 fn Rig.heard(self) -> Mix { @mix }
 fn Rig.requests(self) -> List<(Desk, Text)> { @log }
+fn Rig.move_by_hand(edit self, name: Text, value: Text) { @mix[name] = value }
 
 // The mishap happens once, at the desk's next request of that kind.
 fn Rig.plan_mishap(edit self, desk: Desk, kind: Str, mishap: Mishap) {
