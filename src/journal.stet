@@ -20,6 +20,10 @@ pub type Unusable = in_use | damaged
 pub fn open(path: Path) -> Journal {
   folder = io.Folder.open_or_create(path)
   lock = folder.lock(wait: 0s) catch io.Error { reason: :busy, .. } { fail Unusable.in_use }
+
+  // The last run may have died before its save was durable. A power cut mustn't bring back a run
+  // that this one reports as finished.
+  folder.sync()
   history = load(folder)
   Journal { path, folder, lock, history }
 }

@@ -782,3 +782,57 @@ test "an undo that isn't confirmed is put back, and can be tried again" with sce
     expect run_next(undo) == undone and Stage.heard() == soundcheck_mix()
   })
 }
+
+test "however a run dies, a recovery leaves it whole or taken back, and undo knows which"
+    with scenarios {
+  set_time_limit(120s)
+  with_show(() => {
+    is_undo = each(false, true)
+    if is_undo { expect run_next(journaled).exit_code == 0 }
+    before = Stage.heard()
+    if each(false, true) { Stage.plan_mishap(:monitor, "recall", :reject) }
+    ran = simulate(() => run_next(if is_undo { undo } else { journaled }))
+    Stage.drop_plan()
+    if each(false, true) { scenarios.power_loss() }
+    expect run_next(recovery).exit_code == 0
+    wait(2h)
+
+    // Only a run that couldn't note its success may be taken back after it.
+    was_warned = ran.stderr != "" or Stderr.write returned :failed(_)
+    if ran.exit_code == 0 and not was_warned { expect Stage.heard() != before }
+    if ran.exit_code is 1 | 2 | 3 { expect Stage.heard() == before }
+    if Stage.heard() == show_mix() { expect run_next(undo) == undone }
+    expect Stage.heard() == soundcheck_mix() and run_next(undo) == nothing_to_undo
+  })
+}
+
+test "however a recovery dies, it can be run again" with scenarios {
+  with_show(() => {
+    kill_halfway(journaled)
+    _ = simulate(() => run_next(recovery))
+    expect run_next(recovery).exit_code == 0
+    wait(2h)
+    expect Stage.heard() == soundcheck_mix() and run_next(undo) == nothing_to_undo
+  })
+}
+
+test "once there's nothing to recover, a power cut doesn't bring it back" with scenarios {
+  with_show(() => {
+    kill_halfway(journaled)
+    set_disk_fault(:error_after(3))  // The new file is in place, but its name isn't synced.
+    expect run_next(recovery).stderr.contains("couldn't be brought up to date")
+    set_disk_fault(:ok)
+    expect run_next(recovery) == nothing_to_recover
+    scenarios.power_loss()
+    expect run_next(recovery) == nothing_to_recover
+  })
+}
+
+test "of several runs that start together, just one reaches the desks" with scenarios {
+  with_show(() => {
+    Stage.slow_down(:foh, "recall", 4s)
+    processes = [0, 1, 2].map(_ => start_command(journaled))
+    exit_codes = processes.map(process => process.wait_for_exit(1m) else panic("it exits"))
+    expect exit_codes.sorted() == [0, 4, 4] and Exec.calls.size == 3
+  })
+}

@@ -59,6 +59,7 @@ pub shared port Stage = Rig {
   move_by_hand,
   requests,
   plan_mishap,
+  drop_plan,
   plan_stray,
   strays_of,
   slow_down,
@@ -101,6 +102,8 @@ fn Rig.move_by_hand(edit self, name: Text, value: Text) { @mix[name] = value }
 fn Rig.plan_mishap(edit self, desk: Desk, kind: Str, mishap: Mishap) {
   @plan.push((desk, kind, mishap))
 }
+
+fn Rig.drop_plan(edit self) { @plan.clear() }
 
 // The bridge writes this line before and after each of its answers.
 fn Rig.plan_stray(edit self, desk: Desk, stray: Stray) { @strays.push((desk, stray)) }
