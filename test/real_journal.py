@@ -1,0 +1,252 @@
+#!/usr/bin/env python3
+"""Runs the built program, $PROGRAM, with a journal on a real disk.
+
+This file is the bridge too, when it's given a desk's name. It does as plan.json says, and logs each
+request as it was written.
+"""
+import json
+import os
+import resource
+import shutil
+import signal
+import subprocess
+import sys
+import time
+
+DESKS = ["foh", "monitor", "broadcast"]
+CONFIRMED = "All three desks confirmed the snapshot.\n"
+UNDONE = "All three desks confirmed the undo.\n"
+REVERTED = "All three desks were reverted.\n"
+UNFINISHED = "The last recall is unfinished. Run with --recover.\n"
+LOCKED = 'failed: the desk rejected it: "locked"\n'
+
+# In the build that the tests get, Stet's runtime logs this when it kills a helper.
+NOTICE = "Exec: a child started with group: :tree exited, and the processes that it left running"
+
+
+def bridge(desk):
+    with open("plan.json") as file:
+        plan = json.load(file)[desk]
+    open(f"{desk}.log", "a").close()
+    for line in sys.stdin:
+        request = json.loads(line)
+        kind = request["type"]
+        with open(f"{desk}.log", "a") as log:
+            log.write(line)
+        if kind in plan:
+            subprocess.run(plan[kind], shell=True, check=True)
+        if kind in plan.get("rejects", []):
+            answer = '"type":"rejected","reason":"locked"}'
+        elif kind == "read":
+            answer = '"type":"state",' + plan["state"][1:]
+        else:
+            answer = f'"type":"{kind}ed"}}'
+        print(f'{{"id":{request["id"]},{answer}', flush=True)
+
+
+def settings(gains="", controls=""):
+    return f'{{"gains":{{{gains}}},"controls":{{{controls}}}}}'
+
+
+def exact(text):
+    """Parses JSON, and keeps each fraction's digits."""
+    return json.loads(text, parse_float=lambda digits: ("number", digits))
+
+
+def write_snapshot(owners, sections):
+    desks = ",".join(f'"{desk}":{section}' for desk, section in zip(DESKS, sections))
+    with open("show.json", "w") as file:
+        file.write(f'{{"owners":{json.dumps(owners)},"desks":{{{desks}}}}}')
+
+
+def start(job, states=(None,) * 3, preexec_fn=None, **mishaps):
+    """A desk's mishaps are the kinds of request that it rejects, and a shell command for a kind."""
+    plan = {desk: {"state": state, **mishaps.get(desk, {})} for desk, state in zip(DESKS, states)}
+    with open("plan.json", "w") as file:
+        json.dump(plan, file)
+    for desk in DESKS:
+        if os.path.exists(f"{desk}.log"):
+            os.remove(f"{desk}.log")
+    return launch(job, preexec_fn)
+
+
+def launch(job, preexec_fn=None):
+    bridges = [f"--{desk}={os.path.abspath(__file__)}" for desk in DESKS]
+    return subprocess.Popen(
+        [os.environ["PROGRAM"], job, "--journal=gig/journal", "--timeout=60s", *bridges],
+        stdout=subprocess.PIPE,
+        stderr=subprocess.PIPE,
+        text=True,
+        preexec_fn=preexec_fn,
+    )
+
+
+def result(tool):
+    stdout, stderr = tool.communicate(timeout=90)
+    report = "".join(line for line in stderr.splitlines(True) if not line.startswith(NOTICE))
+    return tool.returncode, stdout, report
+
+
+def expect(tool, exit_code, stdout="", stderr=""):
+    ran = result(tool)
+    assert ran == (exit_code, stdout, stderr), ran
+
+
+def started():
+    return [desk for desk in DESKS if os.path.exists(f"{desk}.log")]
+
+
+def expect_sent(kind, expected):
+    """Checks each desk's last request of that kind, digit for digit. None means there was none."""
+    for desk, wanted in zip(DESKS, expected):
+        last = None
+        if desk in started():
+            with open(f"{desk}.log") as log:
+                for request in map(exact, log):
+                    if request["type"] == kind:
+                        last = {"gains": request["gains"], "controls": request["controls"]}
+        assert last == (wanted and exact(wanted)), (desk, kind, str(last)[:500])
+
+
+def wait_for(path):
+    deadline = time.monotonic() + 60
+    while not os.path.exists(path):
+        assert time.monotonic() < deadline, path
+        time.sleep(0.01)
+    os.remove(path)
+
+
+SOUNDCHECK = [
+    settings('"vocal":20.50,"kick":9', '"fader":-10.0,"mute":true'),
+    settings('"vocal":45,"kick":5', '"wedge":-20,"talkback":false'),
+    settings('"vocal":20.50', '"fader":-30,"eq":[80,0.70]'),
+]
+
+
+def write_verse():
+    sections = [
+        settings('"vocal":31,"kick":11', '"fader":0'),
+        settings('"vocal":40,"kick":12', '"wedge":-6'),
+        settings("", '"fader":-3'),
+    ]
+    write_snapshot({"vocal": "foh", "kick": "monitor"}, sections)
+
+
+def test_a_show_with_a_recovery_and_an_undo():
+    write_verse()
+    expect(start("show.json", SOUNDCHECK), 0, CONFIRMED)
+    verse = [('"vocal":31', '"fader":0'), ('"kick":12', '"wedge":-6'), ("", '"fader":-3')]
+    expect_sent("recall", [settings(*part) for part in verse])
+
+    chorus = [('"vocal":28', '"mute":true'), ("", '"wedge":-2'), ("", '"fader":2')]
+    write_snapshot({"vocal": "foh"}, [settings(*part) for part in chorus])
+    controls = [
+        '"fader":0,"mute":false',
+        '"wedge":-6,"talkback":true',
+        '"fader":-3,"eq":[100,0.70]',
+    ]
+    gains = ['"vocal":31,"kick":12'] * 2 + ['"vocal":20.50,"kick":12']
+    states = list(map(settings, gains, controls))
+    reverts = list(map(settings, ['"vocal":31,"kick":12'] + ['"kick":12'] * 2, controls))
+    report = f"monitor: recall {LOCKED}broadcast: revert {LOCKED}"
+    report += "THE DESKS MAY DISAGREE. Check by hand: broadcast.\n"
+    no_recall, no_revert = {"rejects": ["recall"]}, {"rejects": ["revert"]}
+    expect(start("show.json", states, monitor=no_recall, broadcast=no_revert), 3, "", report)
+    expect_sent("recall", [settings(*part) for part in chorus])
+    expect_sent("revert", reverts)
+
+    expect(start("--undo"), 4, "", UNFINISHED)
+    assert started() == []
+    expect(start("--recover"), 0, REVERTED)
+    expect_sent("revert", [None, None, settings("", controls[2])])
+    assert started() == ["broadcast"]
+
+    undo = [('"vocal":20.50', '"fader":-10.0'), ('"kick":5', '"wedge":-20'), ("", '"fader":-30')]
+    expect(start("--undo", states, monitor=no_recall), 1, "", f"monitor: recall {LOCKED}{REVERTED}")
+    expect_sent("recall", [settings(*part) for part in undo])
+    expect_sent("revert", reverts)
+    expect(start("--undo", states), 0, UNDONE)
+    expect_sent("recall", [settings(*part) for part in undo])
+
+    expect(start("--undo"), 2, "", "There is nothing to undo.\n")
+    assert started() == []
+    expect(start("--recover"), 0, "There is nothing to recover.\n")
+    assert started() == []
+
+
+def test_a_killed_run_lets_go_and_its_recall_never_lands():
+    write_verse()
+    tool = start("show.json", SOUNDCHECK, monitor={"recall": "touch busy; sleep 3; touch landed"})
+    wait_for("busy")
+    began = time.monotonic()
+    for job in ["show.json", "--undo", "--recover"]:
+        expect(launch(job), 4, "", "Another recall is running.\n")
+    tool.kill()
+    tool.wait()
+    expect(start("show.json"), 4, "", UNFINISHED)
+    expect(start("--recover"), 0, REVERTED)
+    reverts = [
+        settings('"vocal":20.50', '"fader":-10.0,"mute":true'),
+        settings('"kick":5', '"wedge":-20,"talkback":false'),
+        settings("", '"fader":-30,"eq":[80,0.70]'),
+    ]
+    expect_sent("revert", reverts)
+    time.sleep(max(began + 3.5 - time.monotonic(), 0))
+    assert not os.path.exists("landed")
+
+
+def test_sigterm_to_the_tool_alone_cancels():
+    write_verse()
+    tool = start("show.json", SOUNDCHECK, foh={"read": "touch busy; sleep 60"})
+    wait_for("busy")
+    tool.send_signal(signal.SIGTERM)
+    expect(tool, 1, "", "The recall was canceled.\nNo desk was changed.\n")
+    expect(start("--recover"), 0, "There is nothing to recover.\n")
+
+
+def test_no_recall_is_sent_unless_the_next_run_would_find_the_reverts():
+    write_verse()
+    for command in ["rm -r gig", "mv gig/journal gig/old", "mv gig old; mkdir -p gig/journal"]:
+        exit_code, _, report = result(start("show.json", SOUNDCHECK, foh={"read": command}))
+        assert exit_code == 1 and "The reverts couldn't be saved: gig/journal" in report, report
+        assert report.endswith("\nNo desk was changed.\n"), report
+        expect_sent("recall", [None] * 3)
+
+
+def test_a_file_size_limit_is_a_failed_save():
+    def limit():
+        resource.setrlimit(resource.RLIMIT_FSIZE, (4096, 4096))
+
+    write_snapshot({}, [settings()] * 3)
+    states = [settings("", f'"label":"{"x" * 5000}"')] * 3
+    exit_code, _, report = result(start("show.json", states, preexec_fn=limit))
+    assert exit_code == 1 and report.startswith("The reverts couldn't be saved: "), report
+    expect(start("show.json", states), 0, CONFIRMED)
+
+
+def test_large_states_and_odd_values_come_back_as_they_were_written():
+    odd = ["1E+2", "-0.0", "1e999", "9" * 40, '"\\ud800\\n"', "null", "[" * 300 + "]" * 300]
+    before = ",".join(f'"é\\n{i}":{odd[i] if i < len(odd) else "0.10"}' for i in range(100_000))
+    after = ",".join(f'"é\\n{i}":2' for i in range(100_000))
+    states = [settings("", before)] * 3
+    write_snapshot({}, [settings("", after)] * 3)
+    expect(start("show.json", states), 0, CONFIRMED)
+    assert result(start("--undo", states, foh={"rejects": ["recall", "revert"]}))[0] == 3
+    expect_sent("recall", states)
+    expect(start("--recover"), 0, REVERTED)
+    expect_sent("revert", [states[0], None, None])
+
+
+if len(sys.argv) > 1:
+    bridge(sys.argv[1])
+else:
+    for test in [
+        test_a_show_with_a_recovery_and_an_undo,
+        test_a_killed_run_lets_go_and_its_recall_never_lands,
+        test_sigterm_to_the_tool_alone_cancels,
+        test_no_recall_is_sent_unless_the_next_run_would_find_the_reverts,
+        test_a_file_size_limit_is_a_failed_save,
+        test_large_states_and_odd_values_come_back_as_they_were_written,
+    ]:
+        shutil.rmtree("gig", ignore_errors=True)
+        test()
