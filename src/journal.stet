@@ -18,6 +18,15 @@ pub type Unusable = in_use | damaged
 
 // Makes the folder if it's missing.
 pub fn open(path: Path) -> Journal {
+  // Nothing is overwritten, and the history is only read under the lock.
+  claim never uses files except [
+    files.read,
+    io.Folder.open_or_create,
+    io.Folder.lock,
+    io.Folder.sync,
+  ]
+  claim before load(_) { io.Folder.lock(shared: false) returned _ }
+
   folder = io.Folder.open_or_create(path)
   lock = folder.lock(wait: 0s) catch io.Error { reason: :busy, .. } { fail Unusable.in_use }
 
@@ -30,6 +39,16 @@ pub fn open(path: Path) -> Journal {
 
 pub Journal is Recorder {
   fn record(edit self, snapshot: Snapshot, states: PerDesk<Settings>) -> Recorder.record {
+    // The states only count as saved once they've been written durably.
+    claim if result is :saved {
+      @history.unfinished is some(run)
+        and identical(run.captured, Snapshot { owners: snapshot.owners, desks: states })
+        and any io.Folder.save(_, name, contents, _, is_durable) returned _ {
+          name == file_name and contents == encode(@history) and is_durable
+        }
+    }
+
+    if @history.unfinished is not none { panic("no recall follows an unfinished run") }
     @history.begin(Snapshot { owners: snapshot.owners, desks: states })
     @save() catch e {
       // A save can fail after its file is in place. If it may have, `finish` takes the record back.

@@ -86,9 +86,12 @@ fn main() -> u8 {
   catchable = unix.SignalKind.all.filter(signal => signal.can_be_received)
   sockets.receive_signals(catchable, queue => {
     with Interrupts = StopSignals { queue } {
-      if options.journal is some(folder) { return run_with_journal(folder.path(), job, options) }
-      :recall(show) = job else panic("the other jobs need a journal")
-      with Recorder = NoJournal {} { recall_and_report(:recall, show, options) }
+      if options.journal is some(folder) {
+        run_with_journal(folder.path(), job, options)
+      } else {
+        :recall(show) = job else panic("the other jobs need a journal")
+        with Recorder = NoJournal {} { recall_and_report(:recall, show, options) }
+      }
     }
   })
 }
@@ -100,6 +103,36 @@ fn read_job(options: Options) -> Job {
 
 fn run_with_journal(folder: Path, job: Job, options: Options) -> u8 {
   proved require if job is :recall(show) { show.has_owners_gains() }
+
+  claim journal.open.calls.size == 1
+  claim recall.run.calls.size + recall.recover.calls.size <= 1
+  claim every recall.run(_) returned outcome { result == report.exit_code(outcome) }
+  claim every recall.recover(_) returned faults { result == report.recovery_exit_code(faults) }
+  claim recall.run called or recover_and_report called or result is 2 | 4
+
+  // No recall or undo follows an unfinished run, and a recovery is of the run that's unfinished.
+  claim before recall.run(_) {
+    any journal.open(_) returned found { found.history.unfinished is none }
+  }
+
+  claim before recall.recover(given) {
+    any journal.open(_) returned found {
+      found.history.unfinished is some(run) and identical(given, run)
+    }
+  }
+
+  // An undo is of the latest recall that's left, and only an undo is noted as one.
+  claim before recall_and_report(purpose, show, _) {
+    match job {
+      :recall(given) => purpose is :recall and identical(show, given)
+      :undo => purpose is :undo and any journal.open(_) returned found {
+        found.history.undos.last() is some(latest) and any snapshot.parse(source) returned parsed {
+          source == latest.bytes and identical(show, parsed)
+        }
+      }
+      :recover => false
+    }
+  }
 
   var opened = journal.open(folder) catch e {
     return match e {
@@ -123,6 +156,12 @@ fn run_with_journal(folder: Path, job: Job, options: Options) -> u8 {
 }
 
 fn recover_and_report(edit opened: Journal, options: Options) -> u8 {
+  claim recall.recover.calls.size == if old opened.history.unfinished is none { 0 } else { 1 }
+  claim every recall.recover(_) returned faults { result == report.recovery_exit_code(faults) }
+
+  // The journal is told how the recovery ended.
+  claim after recall.recover(_) returned faults { Journal.note_recovery(_, faults) called }
+
   unfinished = opened.history.unfinished else {
     print_success("There is nothing to recover.")
     return 0
@@ -143,6 +182,19 @@ fn recover_and_report(edit opened: Journal, options: Options) -> u8 {
 
 fn recall_and_report(purpose: Purpose, show: Snapshot, options: Options) -> u8 {
   proved require show.has_owners_gains()
+
+  claim recall.run.calls.size == 1
+  claim every recall.run(_) returned outcome { result == report.exit_code(outcome) }
+
+  // The journal is told how the run ended before anything is printed.
+  claim before io.print_error(_) { Recorder.finish called }
+  claim before print_success(_) { Recorder.finish called }
+  claim before Recorder.finish(noted_purpose, noted_show, noted_outcome) {
+    noted_purpose == purpose
+      and identical(noted_show, show)
+      and last recall.run(_) returned outcome
+      and identical(noted_outcome, outcome)
+  }
 
   var desks = Bridges.new(bridge_commands(options), options.timeout)
   outcome = with Desks = edit desks { recall.run(show) }
