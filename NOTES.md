@@ -44,8 +44,8 @@ None.
 - An id has to be repeated as it was sent, so a line with `4.0` or `"4"` for 4 is dropped.
 - A line ends only at its line break. If a bridge leaves one unfinished, its next answer is part of
   that line, and so is dropped.
-- After a failed capture is reported, the bridges get their usual time to exit. A cancel ends that
-  wait, and adds its two lines to the report.
+- After a failed capture or save is reported, the bridges get their usual time to exit. A cancel
+  ends that wait, and adds its two lines to the report.
 - Success is reported on standard output, and a failure on standard error. If standard output can't
   be written, the success goes to standard error too. A lost report never changes the exit code.
 - The command line and the snapshot are judged before the journal is opened. Then a journal that's
@@ -57,3 +57,5 @@ None.
 - If the journal can't be brought up to date, the run may stay unfinished, even if it was confirmed
   or canceled. `--recover` then reverts all the desks that the journal last had.
 - A recall that sets nothing still counts as one of the ten that can be undone.
+- A bridge's program can't be inside the journal's folder, since the tool won't run a program from
+  where it can write.

@@ -17,16 +17,21 @@ every desk is sent the state that it had before, and the report says which desk 
     # All three desks were reverted.
     tmp/main demo/show.json $bridges
     # All three desks confirmed the snapshot.
+    cp demo/soundcheck.json $STAGE
+    tmp/main demo/show.json --journal tmp/journal $bridges
+    tmp/main --undo --journal tmp/journal $bridges
+    # All three desks confirmed the undo.
 
 `--timeout 2s` sets how long a bridge has for each answer, including its start. The default is 5s.
 
 | Exit code | Meaning |
 |-|-|
-| 0 | All three desks confirmed the snapshot. |
+| 0 | All three desks confirmed the snapshot or the undo, or there's nothing left to recover. |
 | 1 | The recall failed or was canceled. Either no desk was changed, or all three confirmed their reverts. |
-| 2 | The command line or the snapshot is wrong, or can't be read. No bridge was started. |
-| 3 | The recall failed and a desk didn't confirm its revert, so check that desk by hand. |
-| Any other | The tool itself crashed or was killed. If it was recalling, check every desk by hand. |
+| 2 | The command line, the snapshot or the journal is wrong or can't be read, or there's nothing to undo. No bridge was started. |
+| 3 | A desk didn't confirm its revert, so check that desk by hand, or run `--recover`. |
+| 4 | Another run is using the journal, or the last one is unfinished. No bridge was started. |
+| Any other | The tool itself crashed or was killed. Run `--recover`, or without a journal check every desk by hand. |
 
 A recall's exit code is the same even if its report can't be written.
 
@@ -35,9 +40,27 @@ and the report names any desk that had already failed and ends with `The recall 
 `No desk was changed.` From then on both are ignored. Ctrl-Z and every other signal that can be
 caught are ignored from the moment that the snapshot is accepted.
 
-Run one recall at a time, since two at once can both succeed and leave the desks on different
-snapshots. The captured states are only in memory, so nothing is reverted if the tool itself
-crashes, gets SIGKILL or loses power.
+Without a journal, run one recall at a time, since two at once can both succeed and leave the desks
+on different snapshots. The captured states are then only in memory, so nothing is reverted if the
+tool itself crashes, gets SIGKILL or loses power.
+
+## The journal
+
+`--journal FOLDER` keeps what's needed to undo and recover, and makes the folder if it's missing.
+One run uses it at a time. With it, `--undo` or `--recover` may replace the snapshot.
+
+The states are saved before the first recall is sent, safe from a power cut. If they can't be, no
+recall is sent. The run is then *unfinished* until every desk has confirmed its recall, or every
+desk its revert, or it's canceled. So a kill or exit 3 leaves it unfinished, and recalls and undos
+are refused until it's recovered. To go on without that, or after `the journal is damaged`, delete
+the folder. If the journal can't be brought up to date at the end of a run, standard error says so,
+and the exit code still tells of the desks.
+
+- **`--recover`** sends each desk its saved revert, less any gain that it doesn't own. It reads no
+  state and ignores signals. After an exit 3, it only goes to the desks that were named to check.
+- **`--undo`** takes back the latest confirmed recall, and each further undo the one before, up to
+  ten. It recalls just the settings that the recall set, at the values that were read before it, and
+  a gain through its owner alone. In all else it's a recall. There's no redo.
 
 ## A snapshot
 
@@ -87,9 +110,10 @@ for it and each gain has an owner. Decoding the JSON is only tested.
 - No recall is sent until all three states are captured, and it sets nothing that its desk's state
   lacks.
 - Either all three desks confirm, or no recall is sent, or all three are sent a revert. It only
-  gives up if it's canceled, or a desk failed or didn't report something that it would set.
+  gives up if it's canceled, or a desk failed or didn't report something that it would set, or the
+  states couldn't be saved.
 - A run that's reported as canceled has sent no recall or revert. The last look for a cancel comes
-  after the recalls are made ready, and none is sent if it finds one.
+  after the recalls are made ready and the states are saved, and none is sent if it finds one.
 - A revert holds exactly what was read from that desk before any recall, less the gains that the
   states disagree on and that it doesn't own. So it never sends a preamp that has an owner any gain
   but the one that the owner reported.
@@ -119,14 +143,36 @@ No more than 64 MiB of a bridge's unfinished line is ever held, and a line that'
 is put together whole. Writing the id in the request, finding the line breaks, finding the id in a
 line, and passing each line to the right desk's request are only tested.
 
-**The exit code.** The command makes at most one recall, of the snapshot that was accepted. After
-it, the code that's chosen is 0 just if the recall was confirmed, 3 just if a revert wasn't, and
-otherwise 1. Only a recall starts a bridge.
+**The journal.** These hold of a run that has one:
+
+- Its history is read only after its lock is taken, and opening it writes no file.
+- No recall or undo starts if that history has an unfinished run.
+- No recall is sent until the states that were captured are recorded, and they only count as
+  recorded once a durable save has succeeded.
+- The journal is told how a recall or an undo ended before its report is printed. The history is
+  then unfinished just if a revert wasn't confirmed, and just for those desks. So it is after a
+  recovery.
+- A recovery reads no state and sends no recall. It reverts just the unfinished run's desks, each
+  with its saved controls and the gains that it owns. A desk counts as restored only if it
+  confirmed.
+- Only a confirmed recall adds an undo, and only a confirmed undo removes the latest. The latest ten
+  are kept.
+- An undo is made with its recall's owners, and sets just what that recall set, each at the value in
+  that desk's saved state. `--undo` recalls what the latest one parses as.
+
+That the history is saved at the end of a run and reads back as it was written, and that an undo
+parses as what was made, are only tested. So are noticing damage, that the lock keeps other runs
+out, and what a kill or a power cut leaves.
+
+**The exit code.** The command makes at most one recall, undo or recovery, and nothing else starts a
+bridge. A recall or an undo is of a snapshot that was accepted. After it, the code that's chosen is
+0 just if it was confirmed, 3 just if a revert wasn't, and otherwise 1. After a recovery it's 0 if
+every revert was confirmed, and otherwise 3.
 
 The proofs stop there. They don't say that a run finishes, or that it can't crash or run out of
 memory. That a good snapshot leads to a recall, and that a bridge's good answer is noticed, are only
 tested. One rule is checked at run time: the limits in package.stet refuse any file but the
-snapshot, and any program but the three bridges.
+snapshot and the journal's folder, and any program but the three bridges.
 
 ## What's only tested
 
@@ -135,9 +181,11 @@ second try of a revert, which limit a line has, signals, the report's words and 
 written.
 
 - The tests in src/ run the whole command against simulated desks on one stage box, with planned
-  mishaps and with generated faults in its processes and pipes.
+  mishaps and with generated faults in its processes, pipes and disk, including kills and power
+  cuts.
 - test/run.sh runs the built tool against the demo bridge, with up to 100,000 controls a desk.
 - test/real_bridges.py runs it against bridges that write stray lines, leave helpers running,
   signal it and stall it.
+- test/real_journal.py runs it with a journal on a real disk, kills it and takes its folder away.
 
 No real desk has been tried, and a bridge's confirmation is taken on trust.
