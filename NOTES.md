@@ -20,8 +20,11 @@ None.
 8. With a journal, however the tool is killed, either no desk is changed, or the recall or undo
    stands on all three, or `--recover` can put them back.
 9. Runs with one journal never overlap, and no recall or undo follows an unfinished one.
-10. An undo recalls only values that were read before the recall that it takes back, as they were
+10. An undo recalls only values that were read before a recall that it takes back, as they were
     written.
+11. A confirmed undo of N steps leaves the mix, and what can still be undone, as N single undos
+    would.
+12. No scene in between is ever sent to a desk.
 
 ## Other rules
 
@@ -49,7 +52,7 @@ None.
 - Success is reported on standard output, and a failure on standard error. If standard output can't
   be written, the success goes to standard error too. A lost report never changes the exit code.
 - The command line and the snapshot are judged before the journal is opened. Then a journal that's
-  in use comes before one that's damaged, and an unfinished run before having nothing to undo.
+  in use comes before one that's damaged, and an unfinished run before having too few to undo.
 - A run uses the journal until it exits, which includes the wait for its bridges to exit.
 - A folder without the journal's file is an empty journal, and its other files are left alone.
 - If the folder is deleted or moved during a run, that run's later saves fail.
@@ -57,5 +60,8 @@ None.
 - If the journal can't be brought up to date, the run may stay unfinished, even if it was confirmed
   or canceled. `--recover` then reverts all the desks that the journal last had.
 - A recall that sets nothing still counts as one of the ten that can be undone.
+- If recalls that are undone together gave a preamp different owners, its owner is the one in the
+  earliest that set it. Only that desk is sent its gain, and it's the owner for a revert or a
+  recovery too.
 - A bridge's program can't be inside the journal's folder, since the tool won't run a program from
   where it can write.
