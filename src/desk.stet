@@ -56,6 +56,12 @@ pub fn Settings.limited_to(self, other: Settings) -> Settings {
   kept
 }
 
+// Sets all that `other` sets, and leaves the rest.
+pub fn Settings.apply(edit self, other: Settings) {
+  for preamp, gain in other.gains { @gains[preamp] = gain }
+  for name, value in other.controls { @controls[name] = value }
+}
+
 // Gains are compared as they were written, so 20 and 20.0 differ.
 pub fn Settings.disputes(self, preamp: Text, gain: json.Number) -> Bool {
   @gains.get(preamp) is some(own) and own != gain

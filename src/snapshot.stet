@@ -131,3 +131,12 @@ spec fn is_read_back(undo: Settings, part: Settings, state: Settings) -> Bool {
         == (if part.controls.has(name) { state.controls.get(name) } else { none })
   }
 }
+
+// Makes this leave the desks as recalling it and then `next` would. If the two give a preamp
+// different owners, `next` decides, so that its gain still goes to one desk.
+pub fn Snapshot.follow_with(edit self, next: Snapshot) {
+  for preamp, owner in next.owners { @owners[preamp] = owner }
+  @desks.foh.apply(next.part_for(:foh))
+  @desks.monitor.apply(next.part_for(:monitor))
+  @desks.broadcast.apply(next.part_for(:broadcast))
+}

@@ -40,3 +40,28 @@ test "a malformed snapshot is refused" {
 test "the refusal of a malformed snapshot says where it's wrong" {
   expect refusal(`{"owners":{},"desks":{"foh":{},"monitor":{}}}`).contains("desks.broadcast")
 }
+
+fn parts(snapshot: Snapshot) -> List<Text> {
+  Desk.all.map(desk => json.encode(snapshot.part_for(desk)))
+}
+
+test "of two snapshots in one, the second has the last word and the first keeps the rest" {
+  var both = parse(show)
+  both.follow_with(parse(show.replace("31.50", "20.0").replace(`"fader": -3`, `"eq": [0.70]`)))
+  expect parts(both) == [
+    `{"gains":{"vocal":20.0},"controls":{"fader":-3,"eq":[0.70]}}`,
+    `{"gains":{"kick":12},"controls":{"fader":-6}}`,
+    `{"gains":{},"controls":{"mute":false}}`,
+  ]
+}
+
+test "a preamp that changes owners between two snapshots goes through the second's alone" {
+  desks = `"desks":{"foh":{},"monitor":{},"broadcast":{"gains":{"vocal":7}}}`
+  var both = parse(show)
+  both.follow_with(parse(`{"owners":{"vocal":"broadcast"},` + desks + "}"))
+  expect parts(both) == [
+    `{"gains":{},"controls":{"fader":-3}}`,
+    `{"gains":{"kick":12},"controls":{"fader":-6}}`,
+    `{"gains":{"vocal":7},"controls":{"mute":false}}`,
+  ]
+}
