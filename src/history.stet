@@ -2,7 +2,7 @@
 import bytes { Bytes }
 import json
 import ./desk { Desk }
-import ./recall { Faults, Outcome, Purpose, Unfinished, failed_desks }
+import ./recall { Faults, Outcome, Purpose, Steps, Unfinished, failed_desks }
 import ./snapshot { Snapshot }
 
 const max_undos = 10
@@ -11,7 +11,7 @@ pub type History {
   pub readonly unfinished: Unfinished? = none,
 
   // The snapshots that take back the latest confirmed recalls, oldest first. They stay as JSON,
-  // since they can be huge and a run needs at most one.
+  // since they can be huge and a run only parses those that it takes back.
   pub readonly undos: List<Text> = [],
 }
   claim @undos.size <= 10
@@ -20,6 +20,16 @@ pub type History {
 pub History is Bytes { is_saved = true }
 
 pub fn History.new() -> History { History {} }
+
+// Returns the one snapshot that takes back the latest `steps` recalls.
+pub fn History.undo(self, steps: Steps) -> Snapshot {
+  require steps <= @undos.size
+
+  latest = @undos.size - 1
+  var undo = snapshot.parse(@undos[latest])
+  for back in 1..steps { undo.follow_with(snapshot.parse(@undos[latest - back])) }
+  undo
+}
 
 // Notes that the desks are about to be recalled. `captured` has their states.
 pub fn History.begin(edit self, take captured: Snapshot) {
@@ -46,7 +56,7 @@ pub fn History.end(edit self, purpose: Purpose, recalled: Snapshot, outcome: Out
       and @undos.last() is some(latest)
       and latest == json.encode(recalled.undo(run.captured.desks))
       and @undos[..@undos.size - 1] == (old @undos).last_items(9)
-    (:recalled, :undo) => @undos == (old @undos).first_items(max(old @undos.size - 1, 0))
+    (:recalled, :undo(steps)) => @undos == (old @undos).first_items(max(old @undos.size - steps, 0))
     else => @undos == old @undos
   }
 
@@ -57,7 +67,10 @@ pub fn History.end(edit self, purpose: Purpose, recalled: Snapshot, outcome: Out
         if @undos.size == max_undos { _ = @undos.remove(0) }
         @undos.push(json.encode(recalled.undo(run.captured.desks)))
       }
-      :undo => _ = @undos.pop() else panic("the undo came from here")
+      :undo(steps) => {
+        if steps > @undos.size { panic("the undo came from here") }
+        @undos.truncate(@undos.size - steps)
+      }
     }
   }
 

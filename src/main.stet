@@ -9,9 +9,10 @@ import system
 import unix
 import ./bridges { Bridges }
 import ./desk { PerDesk }
+import ./history { History }
 import ./interrupts { Interrupts, StopSignals }
 import ./journal { Journal, NoJournal, Unusable }
-import ./recall { Desks, Purpose, Recorder }
+import ./recall { Desks, Purpose, Recorder, Steps }
 import ./report
 import ./snapshot { Snapshot }
 
@@ -24,16 +25,18 @@ data Options {
   timeout: Timeout = 5s,   // how long a bridge has for each answer
   journal: cli.File?,      // where to keep what's needed to undo and recover
   undo: Bool,              // take back the latest recall, in place of SNAPSHOT
+  steps: Steps?,           // with --undo, take back the latest N recalls together
   recover: Bool,           // put the desks back after an unfinished run, in place of SNAPSHOT
 }
   where journal is not none or not (undo or recover), "--undo and --recover need --journal",
     snapshot is not none or undo or recover, "too few arguments for SNAPSHOT: expected 1",
     [snapshot is not none, undo, recover].count(is_given => is_given) <= 1,
-    "give just one of SNAPSHOT, --undo and --recover"
+    "give just one of SNAPSHOT, --undo and --recover",
+    steps is none or undo, "--steps needs --undo"
 
 const damage_report: LogLine = "recall: the journal is damaged"
 
-type Job = recall(Snapshot) | undo | recover
+type Job = recall(Snapshot) | undo(Steps) | recover
 
 type Timeout = Duration where it > 0s, "must be more than 0s"
 
@@ -42,7 +45,8 @@ Options is cli.Cli {
   foh as "--foh PROGRAM",
   monitor as "--monitor PROGRAM",
   broadcast as "--broadcast PROGRAM",
-  journal as "--journal FOLDER"
+  journal as "--journal FOLDER",
+  steps as "--steps N"
 }
 
 // A bridge is told its desk's name, so that one program can serve several desks.
@@ -97,7 +101,8 @@ fn main() -> u8 {
 }
 
 fn read_job(options: Options) -> Job {
-  file = options.snapshot else return if options.undo { :undo } else { :recover }
+  if options.undo { return :undo(options.steps else 1) }
+  file = options.snapshot else return :recover
   :recall(snapshot.parse(io.read(file.path())))
 }
 
@@ -121,13 +126,13 @@ fn run_with_journal(folder: Path, job: Job, options: Options) -> u8 {
     }
   }
 
-  // An undo is of the latest recall that's left, and only an undo is noted as one.
+  // An undo is of the latest recalls that are left, and is noted with as many steps as it takes.
   claim before recall_and_report(purpose, show, _) {
     match job {
       :recall(given) => purpose is :recall and identical(show, given)
-      :undo => purpose is :undo and any journal.open(_) returned found {
-        found.history.undos.last() is some(latest) and any snapshot.parse(source) returned parsed {
-          source == latest.bytes and identical(show, parsed)
+      :undo(steps) => purpose == :undo(steps) and any journal.open(_) returned found {
+        any History.undo(asked, count) returned undo {
+          identical(asked, found.history) and count == steps and identical(show, undo)
         }
       }
       :recover => false
@@ -147,10 +152,12 @@ fn run_with_journal(folder: Path, job: Job, options: Options) -> u8 {
     _ if opened.history.unfinished is not none =>
       io.report(4, "The last recall is unfinished. Run with --recover.")
     :recall(show) => with Recorder = edit opened { recall_and_report(:recall, show, options) }
-    :undo => {
-      source = opened.history.undos.last() else return io.report(2, "There is nothing to undo.")
-      undo = snapshot.parse(source) catch _ { return io.report(2, damage_report) }
-      with Recorder = edit opened { recall_and_report(:undo, undo, options) }
+    :undo(steps) => {
+      left = opened.history.undos.size
+      if left == 0 { return io.report(2, "There is nothing to undo.") }
+      if left < steps { return io.report(2, "Only {left} can be undone.") }
+      undo = opened.history.undo(steps) catch _ { return io.report(2, damage_report) }
+      with Recorder = edit opened { recall_and_report(:undo(steps), undo, options) }
     }
   }
 }

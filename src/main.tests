@@ -704,6 +704,9 @@ test "any other mix of options starts no bridge, and makes no journal" with scen
     ("show.json --undo --journal journal", "give just one of SNAPSHOT, --undo and --recover"),
     ("show.json --recover --journal journal", "give just one of SNAPSHOT, --undo and --recover"),
     ("--undo --recover --journal journal", "give just one of SNAPSHOT, --undo and --recover"),
+    ("show.json --steps 1 --journal journal", "--steps needs --undo"),
+    ("--recover --steps 2 --journal journal", "--steps needs --undo"),
+    ("--undo --steps 2", "--undo and --recover need --journal"),
   )
 
   with_show(() => {
@@ -834,5 +837,71 @@ test "of several runs that start together, just one reaches the desks" with scen
     processes = [0, 1, 2].map(_ => start_command(journaled))
     exit_codes = processes.map(process => process.wait_for_exit(1m) else panic("it exits"))
     expect exit_codes.sorted() == [0, 4, 4] and Exec.calls.size == 3
+  })
+}
+
+// Recalls a cue for each of the front-of-house fader's positions, from 1 up.
+fn recall_cues(count: Int) {
+  for fader in 1..=count {
+    write_file("show.json", show.replace("-3", "{fader}"))
+    expect run_next(journaled).exit_code == 0
+  }
+}
+
+test "several steps are one read and one recall a desk, and the next undo goes on from there"
+    with scenarios {
+  with_show(() => {
+    recall_cues(11)
+    steps = each(1, 3, 10)
+    requests: List<(Desk, Text)> = Desk.all.flat_map(desk => [(desk, "read"), (desk, "recall")])
+    expect run_and_list("{undo} --steps {steps}") == (undone, requests)
+    expect Stage.heard().get("foh fader") == "{11 - steps}"
+    if steps == 10 {
+      expect run_next(undo) == nothing_to_undo
+    } else {
+      expect run_next(undo) == undone and Stage.heard().get("foh fader") == "{10 - steps}"
+    }
+  })
+}
+
+test "with too few recalls left, an undo says how many and starts no bridge" with scenarios {
+  (left, message) = each(
+    (0, "There is nothing to undo."),
+    (1, "Only 1 can be undone."),
+    (3, "Only 3 can be undone."),
+  )
+
+  with_show(() => {
+    recall_cues(left)
+    saved = read_file_bytes(journal_file)
+    expect run_next("{undo} --steps 4") == CommandResult { exit_code: 2, stderr: "{message}\n" }
+    expect Exec.calls.size == 3 * left and read_file_bytes(journal_file) == saved
+  })
+}
+
+test "a journal in use or an unfinished run is refused before the recalls are counted"
+    with scenarios {
+  with_show(() => {
+    recall_cues(each(0, 1))
+    Stage.forget_ids()
+    Stage.plan_mishap(:monitor, "recall", :hang)
+    process = start_command(journaled)
+    wait(1s)
+    expect run_command("{undo} --steps 3") == in_use
+    process.signal(:kill)
+    _ = process.wait_for_exit(1s)
+    expect run_command("{undo} --steps 3") == unfinished
+  })
+}
+
+test "steps that aren't a whole number from 1 to 10 are a bad command line" with scenarios {
+  with_show(() => {
+    recall_cues(2)
+    for steps in ["0", "11", "-1", "1.5", "2.0", "1e0", "two", "", "18446744073709551617"] {
+      ran = run_next("{undo} --steps={steps}")
+      expect ran.exit_code == 2 and ran.stderr.ends_with("(see --help)\n")
+    }
+
+    expect Exec.calls.size == 6
   })
 }

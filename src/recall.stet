@@ -23,7 +23,10 @@ pub port Recorder {
 }
 
 // An undo is a recall of a snapshot that comes from the journal.
-pub type Purpose = recall | undo
+pub type Purpose = recall | undo(Steps)
+
+// How many recalls an undo takes back.
+pub type Steps = Int where 1 <= it <= 10
 
 // A run that may have left these desks changed. `captured` has its owners and the states it read.
 pub data Unfinished { captured: Snapshot, desks: List<Desk> }

@@ -20,7 +20,7 @@ pub fn exit_code(outcome: Outcome) -> u8 {
 
 pub fn text(outcome: Outcome, purpose: Purpose = :recall) -> Text {
   lines: List<Text> = match outcome {
-    :recalled if purpose is :undo => ["All three desks confirmed the undo."]
+    :recalled if purpose is :undo(_) => ["All three desks confirmed the undo."]
     :recalled => ["All three desks confirmed the snapshot."]
     :not_captured(faults) => fault_lines("capture", faults) + ["No desk was changed."]
     :not_recorded(cause) => ["The reverts couldn't be saved: {cause}", "No desk was changed."]
