@@ -1,4 +1,5 @@
 // These tests run the real main on a simulated machine.
+import arrays
 import exec
 import json { Json }
 import sim
@@ -9,7 +10,7 @@ import server/scenarios {
 }
 import ./desk { Desk }
 import ./samples { show }
-import ./stage { Mishap, Mix, Rig, Stage, Stray, soundcheck_mix }
+import ./stage { Change, Mishap, Mix, Rig, Stage, Stray, soundcheck_mix }
 
 with Stage = Rig.new()
 
@@ -903,5 +904,168 @@ test "steps that aren't a whole number from 1 to 10 are a bad command line" with
     }
 
     expect Exec.calls.size == 6
+  })
+}
+
+// Which desk owns each preamp that a cue sets, and which of `cue_controls` it sets.
+data Cue { owners: [Desk?; 2], sets: [Bool; 4] }
+
+const cue_controls: List<(Desk, Text)> = [
+  (:foh, "fader"),
+  (:foh, "eq"),
+  (:monitor, "fader"),
+  (:broadcast, "mute"),
+]
+
+// Every desk's section has the gains, whoever owns them.
+fn Cue.snapshot(self, value: Int) -> Text {
+  gains = by_preamp(arrays.map(@owners, owner => owner.map(_ => value)))
+  sections = Desk.all.map(desk => {
+    var controls = Map<Text, Int>()
+    for at, (holder, name) in cue_controls {
+      if holder == desk and @sets[at] { controls[name] = value }
+    }
+
+    "\"{desk.name}\":\{\"gains\":{gains},\"controls\":{json.encode(controls)}}"
+  })
+
+  "\{\"owners\":{by_preamp(@owners)},\"desks\":\{{sections.join(",")}}}"
+}
+
+// The model of a single undo: what the cue sets, as it stood in the mix before.
+fn Cue.undo(self, before: Mix) -> List<Change> {
+  var settings = List<(Desk, Text)>()
+  for at, preamp in preamps {
+    if @owners[at] is some(owner) { settings.push((owner, preamp)) }
+  }
+
+  for at, (desk, name) in cue_controls {
+    if @sets[at] { settings.push((desk, "{desk.name} {name}")) }
+  }
+
+  settings.map(((desk, name)) => Change { desk, name, value: before[name] })
+}
+
+// Moves everything, to values that are new and that would show if they were rounded.
+fn move_all_by_hand(turn: Int) {
+  for at, name in soundcheck_mix().keys() { Stage.move_by_hand(name, "-{turn}.{at}0") }
+}
+
+test "an undo of several steps sends just what single undos would end on" (
+  rounds: [(Cue, Cue, Steps?); 6],
+) with scenarios {
+  with_show(() => {
+    var undos = List<List<Change>>()
+    for turn, (first, second, going_back) in rounds {
+      for at, cue in [first, second] {
+        move_all_by_hand(3 * turn + at)
+        undos.push(cue.undo(Stage.heard()))
+        if undos.size > 10 { _ = undos.remove(0) }
+        write_file("show.json", cue.snapshot(2 * turn + at))
+        expect run_next(journaled).exit_code == 0
+      }
+
+      steps = going_back else continue
+      move_all_by_hand(3 * turn + 2)
+      _ = Stage.take_changes()
+      var mix = Stage.heard(), last_changes = Map<Text, Change>()
+      ran = run_next("{undo} --steps {steps}")
+      if steps > undos.size {
+        expect ran == CommandResult { exit_code: 2, stderr: "Only {undos.size} can be undone.\n" }
+      } else {
+        expect ran == undone
+        for _ in 0..steps {
+          for change in undos.pop() else panic("they were counted") {
+            mix[change.name] = change.value
+            last_changes[change.name] = change
+          }
+        }
+      }
+
+      expect Stage.heard() == mix
+      expect Stage.take_changes().sorted_by(change => change.name[..])
+        == last_changes.values().sorted_by(change => change.name[..])
+    }
+  })
+}
+
+test "several steps that aren't confirmed can all still be undone, singly or together"
+    with scenarios {
+  with_show(() => {
+    recall_cues(3)
+    before = Stage.heard()
+    jump = "{undo} --steps 3"
+    match each("rejected", "not reverted", "killed", "canceled") {
+      "rejected" => {
+        Stage.plan_mishap(:foh, "recall", :reject)
+        expect run_next(jump).exit_code == 1
+      }
+      "not reverted" => {
+        Stage.plan_mishap(:foh, "recall", :reject)
+        fail_revert(:monitor)
+        expect run_next(jump).exit_code == 3 and run_next(recovery) == recovered
+      }
+      "killed" => {
+        kill_halfway(jump)
+        expect run_next(jump) == unfinished and run_next(recovery) == recovered
+      }
+      else => {
+        Stage.forget_ids()
+        Stage.plan_mishap(:foh, "read", :hang)
+        process = start_command(jump)
+        wait(1s)
+        process.signal(:int)
+        expect process.wait_for_exit(1m) == 1 and process.stderr() == canceled
+      }
+    }
+
+    expect Stage.heard() == before
+    for command in each<List<Text>>([jump], [undo, undo, undo]) {
+      expect run_next(command) == undone
+    }
+
+    expect Stage.heard() == soundcheck_mix() and run_next(undo) == nothing_to_undo
+  })
+}
+
+test "a gain that changed owners is put back through the desk that the steps sent it to"
+    with scenarios {
+  with_show(() => {
+    recall_cues(1)
+    write_file("show.json", show.replace(`"vocal": "foh"`, `"vocal": "broadcast"`))
+    expect run_next(journaled).exit_code == 0
+    before = Stage.heard()
+    Stage.show_stale_gain(:broadcast, "vocal", "45")
+    _ = Stage.take_changes()
+    if each(false, true) {
+      kill_halfway("{undo} --steps 2")
+      expect run_next(recovery) == recovered
+    } else {
+      Stage.plan_mishap(:monitor, "recall", :reject)
+      expect run_next("{undo} --steps 2").exit_code == 1
+    }
+
+    expect Stage.heard() == before
+    expect Stage.take_changes().filter(change => change.name == "vocal")
+      == ["20.0", "33"].map(value => Change { desk: :foh, name: "vocal", value })
+  })
+}
+
+test "however an undo of several steps dies, all of them are taken back or none" with scenarios {
+  set_time_limit(120s)
+  with_show(() => {
+    recall_cues(2)
+    before = Stage.heard()
+    jump = "{undo} --steps 2"
+    _ = Stage.take_changes()
+    _ = simulate(() => run_next(jump))
+    if each(false, true) { scenarios.power_loss() }
+    expect run_next(recovery).exit_code == 0
+    wait(2h)
+    if Stage.heard() == before { expect run_next(jump) == undone }
+    expect Stage.heard() == soundcheck_mix() and run_next(undo) == nothing_to_undo
+
+    // The first cue's fader is the scene in between.
+    expect not Stage.take_changes().has(Change { desk: :foh, name: "foh fader", value: "1" })
   })
 }

@@ -44,11 +44,15 @@ fn Verdict.members(self) -> Text {
 // What can be heard. A gain is named for its preamp, and a control as in "foh fader".
 pub type Mix = Map<Text, Text>
 
+// A value that a desk was sent for something in the mix.
+pub data Change { desk: Desk, name: Text, value: Text }
+
 pub type Rig {
   mix: Mix,
   plan: List<(Desk, Text, Mishap)> = [],
   strays: List<(Desk, Stray)> = [],
   log: List<(Desk, Text)> = [],
+  changes: List<Change> = [],
   used_ids: Set<Int> = Set(),
   delays: Map<(Desk, Text), Duration> = Map(),
   stale_gains: Map<(Desk, Text), Text> = Map(),
@@ -58,6 +62,7 @@ pub shared port Stage = Rig {
   heard,
   move_by_hand,
   requests,
+  take_changes,
   plan_mishap,
   drop_plan,
   plan_stray,
@@ -96,6 +101,7 @@ pub fn Rig.new() -> Rig { Rig { mix: soundcheck_mix() } }
 
 fn Rig.heard(self) -> Mix { @mix }
 fn Rig.requests(self) -> List<(Desk, Text)> { @log }
+fn Rig.take_changes(edit self) -> List<Change> { replace(edit @changes, []) }
 fn Rig.move_by_hand(edit self, name: Text, value: Text) { @mix[name] = value }
 
 // The mishap happens once, at the desk's next request of that kind.
@@ -150,8 +156,13 @@ fn Rig.state_of(self, desk: Desk) -> Text {
 }
 
 fn Rig.apply(edit self, desk: Desk, message: Message) {
-  for preamp, gain in message.gains { @mix[preamp] = gain.text() }
-  for name, value in message.controls { @mix["{desk.name} {name}"] = value.text() }
+  for preamp, gain in message.gains { @set(desk, preamp, gain.text()) }
+  for name, value in message.controls { @set(desk, "{desk.name} {name}", value.text()) }
+}
+
+fn Rig.set(edit self, desk: Desk, name: Str, value: Str) {
+  @mix[name] = value
+  @changes.push(Change { desk, name, value })
 }
 
 pub fn bridge() -> u8 {
