@@ -73,7 +73,7 @@ def start(job, states=(None,) * 3, preexec_fn=None, **mishaps):
 def launch(job, preexec_fn=None):
     bridges = [f"--{desk}={os.path.abspath(__file__)}" for desk in DESKS]
     return subprocess.Popen(
-        [os.environ["PROGRAM"], job, "--journal=gig/journal", "--timeout=60s", *bridges],
+        [os.environ["PROGRAM"], *job.split(), "--journal=gig/journal", "--timeout=60s", *bridges],
         stdout=subprocess.PIPE,
         stderr=subprocess.PIPE,
         text=True,
@@ -174,6 +174,100 @@ def test_a_show_with_a_recovery_and_an_undo():
     assert started() == []
 
 
+def states_with(gains, *controls):
+    return [settings(gains, own) for own in controls]
+
+
+def recall_cue(owners, parts, states):
+    sections = [settings(*part) for part in parts]
+    write_snapshot(owners, sections)
+    expect(start("show.json", states), 0, CONFIRMED)
+    expect_sent("recall", sections)
+
+
+def recall_a_song():
+    intro = [('"vocal":31', '"fader":0'), ("", '"wedge":-6'), ("", '"fader":-3')]
+    before_intro = states_with(
+        '"vocal":20.50,"kick":5',
+        '"fader":-10.0,"mute":true,"reverb":1.20',
+        '"wedge":-20,"talkback":false',
+        '"fader":-30,"eq":[80,0.70]',
+    )
+    recall_cue({"vocal": "foh"}, intro, before_intro)
+
+    verse = [('"vocal":28', '"fader":2,"mute":false'), ('"kick":12', ""), ("", "")]
+    before_verse = states_with(
+        '"vocal":31,"kick":5',
+        '"fader":-1.50,"mute":true,"reverb":1.20',
+        '"wedge":-6,"talkback":false',
+        '"fader":-3,"eq":[100,0.70]',
+    )
+    recall_cue({"vocal": "foh", "kick": "monitor"}, verse, before_verse)
+
+    chorus = [('"vocal":26', '"fader":5'), ("", '"wedge":-2'), ("", '"eq":[120,1.0]')]
+    before_chorus = states_with(
+        '"vocal":28,"kick":12',
+        '"fader":3,"mute":false,"reverb":1.20',
+        '"wedge":-7.0,"talkback":true',
+        '"fader":-3,"eq":[100,0.70]',
+    )
+    recall_cue({"vocal": "foh"}, chorus, before_chorus)
+
+
+def go_back_through_the_song():
+    expect(start("--undo --steps 4"), 2, "", "Only 3 can be undone.\n")
+    assert started() == []
+    expect(start("show.json --steps 2"), 2, "", "recall: --steps needs --undo (see --help)\n")
+    assert started() == []
+
+    states = states_with(
+        '"vocal":26,"kick":12',
+        '"fader":5,"mute":false,"reverb":2.4',
+        '"wedge":-2,"talkback":true',
+        '"fader":-4,"eq":[120,1.0]',
+    )
+    tool = start("--undo --steps 3", states, monitor={"rejects": ["recall"]})
+    expect(tool, 1, "", f"monitor: recall {LOCKED}{REVERTED}")
+    undo = [
+        settings('"vocal":20.50', '"fader":-10.0,"mute":true'),
+        settings('"kick":5', '"wedge":-20'),
+        settings("", '"eq":[100,0.70],"fader":-30'),
+    ]
+    expect_sent("recall", undo)
+    expect_sent("revert", states)
+
+    expect(start("--undo --steps 2", states), 0, UNDONE)
+    undo = [
+        settings('"vocal":31', '"fader":-1.50,"mute":true'),
+        settings('"kick":5', '"wedge":-7.0'),
+        settings("", '"eq":[100,0.70]'),
+    ]
+    expect_sent("recall", undo)
+
+    states = states_with(
+        '"vocal":31,"kick":5',
+        '"fader":-1.50,"mute":true,"reverb":2.4',
+        '"wedge":-7.0,"talkback":true',
+        '"fader":-4,"eq":[100,0.70]',
+    )
+    expect(start("--undo", states), 0, UNDONE)
+    undo = [('"vocal":20.50', '"fader":-10.0'), ("", '"wedge":-20'), ("", '"fader":-30')]
+    expect_sent("recall", [settings(*part) for part in undo])
+
+
+def test_several_cues_are_taken_back_at_once():
+    recall_a_song()
+    go_back_through_the_song()
+
+
+def test_a_journal_from_before_steps_is_taken_back_the_same_way():
+    """The last build without --steps wrote song.journal, in recall_a_song."""
+    os.makedirs("gig/journal")
+    saved = os.path.join(os.path.dirname(__file__), "song.journal")
+    shutil.copy(saved, "gig/journal/recalls.journal")
+    go_back_through_the_song()
+
+
 def test_a_killed_run_lets_go_and_its_recall_never_lands():
     write_verse()
     tool = start("show.json", SOUNDCHECK, monitor={"recall": "touch busy; sleep 3; touch landed"})
@@ -237,16 +331,33 @@ def test_large_states_and_odd_values_come_back_as_they_were_written():
     expect_sent("revert", [states[0], None, None])
 
 
+def test_ten_large_recalls_are_taken_back_at_once():
+    """Each cue sets half of the controls that the one before it did, and as many new ones."""
+    def controls(numbers, value):
+        return [settings("", ",".join(f'"{i}":{value(i)}' for i in numbers))] * 3
+
+    everything = range(110_000)
+    for cue in range(10):
+        write_snapshot({}, controls(range(cue * 10_000, (cue + 2) * 10_000), lambda _: 2))
+        states = controls(everything, lambda _: f"{cue}.10")
+        expect(start("show.json", states), 0, CONFIRMED)
+    expect(start("--undo --steps 10", states), 0, UNDONE)
+    expect_sent("recall", controls(everything, lambda i: f"{max(i // 10_000 - 1, 0)}.10"))
+
+
 if len(sys.argv) > 1:
     bridge(sys.argv[1])
 else:
     for test in [
         test_a_show_with_a_recovery_and_an_undo,
+        test_several_cues_are_taken_back_at_once,
+        test_a_journal_from_before_steps_is_taken_back_the_same_way,
         test_a_killed_run_lets_go_and_its_recall_never_lands,
         test_sigterm_to_the_tool_alone_cancels,
         test_no_recall_is_sent_unless_the_next_run_would_find_the_reverts,
         test_a_file_size_limit_is_a_failed_save,
         test_large_states_and_odd_values_come_back_as_they_were_written,
+        test_ten_large_recalls_are_taken_back_at_once,
     ]:
         shutil.rmtree("gig", ignore_errors=True)
         test()
