@@ -951,9 +951,10 @@ fn move_all_by_hand(turn: Int) {
   for at, name in soundcheck_mix().keys() { Stage.move_by_hand(name, "-{turn}.{at}0") }
 }
 
-test "an undo of several steps sends just what single undos would end on" (
-  rounds: [(Cue, Cue, Steps?); 6],
-) with scenarios {
+// Each round is two cues, and then perhaps an undo.
+type Round = (Cue, Cue, Steps?)
+
+fn check_against_single_undos(rounds: [Round]) {
   with_show(() => {
     var undos = List<List<Change>>()
     for turn, (first, second, going_back) in rounds {
@@ -987,6 +988,18 @@ test "an undo of several steps sends just what single undos would end on" (
         == last_changes.values().sorted_by(change => change.name[..])
     }
   })
+}
+
+test "an undo of several steps sends just what single undos would end on" (rounds: [Round; 6])
+    with scenarios {
+  check_against_single_undos(rounds)
+}
+
+// A quick run tries too few generated shows to be sure of meeting these.
+test "several steps match single undos however a preamp changes owners" with scenarios {
+  owners: [Desk?; 3] = [each(none, :foh), each(none, :foh, :monitor), each(none, :foh, :broadcast)]
+  cues = arrays.map(owners, owner => Cue { owners: [owner, :monitor], sets: [owner is none; 4] })
+  check_against_single_undos([(cues[0], cues[0], none), (cues[1], cues[2], 3)])
 }
 
 test "several steps that aren't confirmed can all still be undone, singly or together"
