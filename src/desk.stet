@@ -58,8 +58,24 @@ pub fn Settings.limited_to(self, other: Settings) -> Settings {
 
 // Sets all that `other` sets, and leaves the rest.
 pub fn Settings.apply(edit self, other: Settings) {
-  for preamp, gain in other.gains { @gains[preamp] = gain }
-  for name, value in other.controls { @controls[name] = value }
+  put_all(edit @gains, other.gains)
+  put_all(edit @controls, other.controls)
+}
+
+// Adds the entries of `newer`, in place of any with the same names.
+pub fn put_all<V: Copy + Owned>(edit values: Map<Text, V>, newer: Map<Text, V>) {
+  claim every name: Text {
+    identical(values.get(name), newer.get(name) else (old values).get(name))
+  }
+
+  for name, value in newer {
+    invariant every other: Text {
+      is_done = newer.has(other) and not _rest.has(other)
+      identical(values.get(other), if is_done { newer.get(other) } else { (old values).get(other) })
+    }
+
+    values[name] = value
+  }
 }
 
 // Gains are compared as they were written, so 20 and 20.0 differ.

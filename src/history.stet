@@ -25,10 +25,52 @@ pub fn History.new() -> History { History {} }
 pub fn History.undo(self, steps: Steps) -> Snapshot {
   require steps <= @undos.size
 
+  claim if succeeds {
+    result.has_owners_gains() and is_as_single_undos(result, @undos, steps)
+  }
+
+  // One step is the latest undo as it was saved, and only an undo that doesn't parse is refused.
+  claim if succeeds and steps == 1 { identical(single_undo(@undos, 1), result) }
+  claim succeeds == every nth in 1..=steps { single_undo(@undos, nth) is not none }
+
   latest = @undos.size - 1
   var undo = snapshot.parse(@undos[latest])
-  for back in 1..steps { undo.follow_with(snapshot.parse(@undos[latest - back])) }
+  for back in 1..steps {
+    invariant undo.has_owners_gains() and is_as_single_undos(undo, @undos, back)
+    invariant if back == 1 { identical(single_undo(@undos, 1), undo) }
+    invariant every nth in 1..=back { single_undo(@undos, nth) is not none }
+
+    undo.follow_with(snapshot.parse(@undos[latest - back]))
+  }
+
   undo
+}
+
+// `undo` sets just what that many single undos would, to the value that they'd leave it at.
+spec fn is_as_single_undos(undo: Snapshot, undos: [Text], steps: Int) -> Bool {
+  (every preamp: Text { undo.gain_sent(preamp) == gain_after(undos, steps, preamp) })
+    and every desk: Desk, name: Text {
+      undo.control_sent(desk, name) == control_after(undos, steps, desk, name)
+    }
+}
+
+// Where single undos, from the latest back, leave a gain, and through which desk. It's none if they
+// don't touch it.
+spec fn gain_after(undos: [Text], steps: Int, preamp: Text) -> (Desk, json.Number)? {
+  if steps <= 0 { return none }
+  single_undo(undos, steps)?.gain_sent(preamp) else gain_after(undos, steps - 1, preamp)
+}
+
+spec fn control_after(undos: [Text], steps: Int, desk: Desk, name: Text) -> json.RawJson? {
+  if steps <= 0 { return none }
+  single_undo(undos, steps)?.control_sent(desk, name)
+    else control_after(undos, steps - 1, desk, name)
+}
+
+// What the `nth` of several single undos in a row would recall.
+spec fn single_undo(undos: [Text], nth: Int) -> Snapshot? {
+  source = try undos.get(undos.size - nth)
+  snapshot.parse(source) catch _ { return none }
 }
 
 // Notes that the desks are about to be recalled. `captured` has their states.

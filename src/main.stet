@@ -59,11 +59,19 @@ fn bridge_commands(options: Options) -> PerDesk<Command> {
 }
 
 fn main() -> u8 {
-  // The one recall is of the snapshot that was accepted, and no bridge starts outside it or the
-  // one recovery.
+  // The one recall is of the snapshot that was accepted, or of the undo for the steps that were
+  // asked for, and no bridge starts outside it or the one recovery.
   claim recall.run.calls.size + recall.recover.calls.size <= 1
   claim before recall.run(show) {
-    any snapshot.parse(_) returned parsed { identical(show, parsed) }
+    any cli.read<Options>(_) returned given {
+      if given.undo {
+        any History.undo(_, steps) returned undo {
+          steps == (given.steps else 1) and identical(show, undo)
+        }
+      } else {
+        any snapshot.parse(_) returned parsed { identical(show, parsed) }
+      }
+    }
   }
 
   claim never uses exec.start except [recall.run, recall.recover]

@@ -1,6 +1,6 @@
 // A show snapshot, and the part of it that each desk is sent.
 import json { Json }
-import ./desk { Desk, PerDesk, Settings }
+import ./desk { Desk, PerDesk, Settings, put_all }
 
 // `owners` says which desk owns each shared preamp.
 pub data Snapshot { owners: Map<Text, Desk>, desks: PerDesk<Settings> }
@@ -135,8 +135,36 @@ spec fn is_read_back(undo: Settings, part: Settings, state: Settings) -> Bool {
 // Makes this leave the desks as recalling it and then `next` would. If the two give a preamp
 // different owners, `next` decides, so that its gain still goes to one desk.
 pub fn Snapshot.follow_with(edit self, next: Snapshot) {
-  for preamp, owner in next.owners { @owners[preamp] = owner }
+  proved require @has_owners_gains() and next.has_owners_gains()
+
+  claim @has_owners_gains()
+  claim every preamp: Text {
+    @owners.get(preamp) == (next.owners.get(preamp) else (old @owners).get(preamp))
+  }
+
+  claim every preamp: Text {
+    @gain_sent(preamp) == (next.gain_sent(preamp) else (old self).gain_sent(preamp))
+  }
+
+  claim every desk: Desk, name: Text {
+    @control_sent(desk, name)
+      == (next.control_sent(desk, name) else (old self).control_sent(desk, name))
+  }
+
+  put_all(edit @owners, next.owners)
   @desks.foh.apply(next.part_for(:foh))
   @desks.monitor.apply(next.part_for(:monitor))
   @desks.broadcast.apply(next.part_for(:broadcast))
+}
+
+// The gain that a recall of this gives the preamp, and the desk that's sent it.
+pub spec fn Snapshot.gain_sent(self, preamp: Text) -> (Desk, json.Number)? {
+  if @part_for(:foh).gains.get(preamp) is some(gain) { return (:foh, gain) }
+  if @part_for(:monitor).gains.get(preamp) is some(gain) { return (:monitor, gain) }
+  if @part_for(:broadcast).gains.get(preamp) is some(gain) { return (:broadcast, gain) }
+  none
+}
+
+pub spec fn Snapshot.control_sent(self, desk: Desk, name: Text) -> json.RawJson? {
+  @part_for(desk).controls.get(name)
 }
