@@ -28,7 +28,7 @@ every desk is sent the state that it had before, and the report says which desk 
 |-|-|
 | 0 | All three desks confirmed the snapshot or the undo, or there's nothing left to recover. |
 | 1 | The recall failed or was canceled. Either no desk was changed, or all three confirmed their reverts. |
-| 2 | The command line, the snapshot or the journal is wrong or can't be read, or there's nothing to undo. No bridge was started. |
+| 2 | The command line, the snapshot or the journal is wrong or can't be read, or too few recalls are left to undo. No bridge was started. |
 | 3 | A desk didn't confirm its revert, so check that desk by hand, or run `--recover`. |
 | 4 | Another run is using the journal, or the last one is unfinished. No bridge was started. |
 | Any other | The tool itself crashed or was killed. Run `--recover`, or without a journal check every desk by hand. |
@@ -61,6 +61,9 @@ and the exit code still tells of the desks.
 - **`--undo`** takes back the latest confirmed recall, and each further undo the one before, up to
   ten. It recalls just the settings that the recall set, at the values that were read before it, and
   a gain through its owner alone. In all else it's a recall. There's no redo.
+- **`--undo --steps N`** takes back the latest N together, from 1 to 10. Each desk is read once and
+  sent one recall, which leaves things as N single undos would, so no scene in between is heard. If
+  it isn't confirmed, all N can still be undone. With fewer left, it says how many and undoes none.
 
 ## A snapshot
 
@@ -155,19 +158,22 @@ line, and passing each line to the right desk's request are only tested.
 - A recovery reads no state and sends no recall. It reverts just the unfinished run's desks, each
   with its saved controls and the gains that it owns. A desk counts as restored only if it
   confirmed.
-- Only a confirmed recall adds an undo, and only a confirmed undo removes the latest. The latest ten
-  are kept.
+- Only a confirmed recall adds an undo. Only a confirmed undo removes the latest, one for each of
+  its steps. The latest ten are kept.
 - An undo is made with its recall's owners, and sets just what that recall set, each at the value in
   that desk's saved state. `--undo` recalls what the latest one parses as.
+- With `--steps N`, the one recall sets just what N single undos would. Each setting has the value
+  that the last of them to set it would send, and goes to the same desk. So no value that a later
+  one would replace is recalled.
 
 That the history is saved at the end of a run and reads back as it was written, and that an undo
 parses as what was made, are only tested. So are noticing damage, that the lock keeps other runs
-out, and what a kill or a power cut leaves.
+out, refusing more steps than are left, and what a kill or a power cut leaves.
 
 **The exit code.** The command makes at most one recall, undo or recovery, and nothing else starts a
-bridge. A recall or an undo is of a snapshot that was accepted. After it, the code that's chosen is
-0 just if it was confirmed, 3 just if a revert wasn't, and otherwise 1. After a recovery it's 0 if
-every revert was confirmed, and otherwise 3.
+bridge. A recall is of a snapshot that was accepted, and an undo has the steps that were asked for.
+After either, the code that's chosen is 0 just if it was confirmed, 3 just if a revert wasn't, and
+otherwise 1. After a recovery it's 0 if every revert was confirmed, and otherwise 3.
 
 The proofs stop there. They don't say that a run finishes, or that it can't crash or run out of
 memory. That a good snapshot leads to a recall, and that a bridge's good answer is noticed, are only
@@ -182,10 +188,11 @@ written.
 
 - The tests in src/ run the whole command against simulated desks on one stage box, with planned
   mishaps and with generated faults in its processes, pipes and disk, including kills and power
-  cuts.
+  cuts. They compare `--steps` with a model of single undos.
 - test/run.sh runs the built tool against the demo bridge, with up to 100,000 controls a desk.
 - test/real_bridges.py runs it against bridges that write stray lines, leave helpers running,
   signal it and stall it.
 - test/real_journal.py runs it with a journal on a real disk, kills it and takes its folder away.
+  It also undoes test/song.journal, which was written before there was `--steps`.
 
 No real desk has been tried, and a bridge's confirmation is taken on trust.
