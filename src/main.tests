@@ -1,5 +1,4 @@
 // These tests run the real main on a simulated machine.
-import arrays
 import exec
 import json { Json }
 import sim
@@ -919,7 +918,7 @@ const cue_controls: List<(Desk, Text)> = [
 
 // Every desk's section has the gains, whoever owns them.
 fn Cue.snapshot(self, value: Int) -> Text {
-  gains = by_preamp(arrays.map(@owners, owner => owner.map(_ => value)))
+  gains = by_preamp([@owners[0].map(_ => value), @owners[1].map(_ => value)])
   sections = Desk.all.map(desk => {
     var controls = Map<Text, Int>()
     for at, (holder, name) in cue_controls {
@@ -998,7 +997,7 @@ test "an undo of several steps sends just what single undos would end on" (round
 // A quick run tries too few generated shows to be sure of meeting these.
 test "several steps match single undos however a preamp changes owners" with scenarios {
   owners: [Desk?; 3] = [each(none, :foh), each(none, :foh, :monitor), each(none, :foh, :broadcast)]
-  cues = arrays.map(owners, owner => Cue { owners: [owner, :monitor], sets: [owner is none; 4] })
+  cues = owners.map(owner => Cue { owners: [owner, :monitor], sets: [owner is none; 4] })
   check_against_single_undos([(cues[0], cues[0], none), (cues[1], cues[2], 3)])
 }
 
