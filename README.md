@@ -144,31 +144,36 @@ a signal into a cancel.
 
 No more than 64 MiB of a bridge's unfinished line is ever held, and a line that's within its limit
 is put together whole. Writing the id in the request, finding the line breaks, finding the id in a
-line, and passing each line to the right desk's request are only tested.
+line, and passing each line and each exit to the right desk's request are only tested.
 
-**The journal.** These hold of a run that has one:
+**The journal.** Its history is the unfinished run, if there is one, and what can be undone. These
+hold of a run that uses a journal:
 
-- Its history is read only after its lock is taken, and opening it writes no file.
+- The history is read only after the journal is locked, and opening it writes no file.
 - No recall or undo starts if that history has an unfinished run.
 - No recall is sent until the states that were captured are recorded, and they only count as
   recorded once a durable save has succeeded.
-- The journal is told how a recall or an undo ended before its report is printed. The history is
-  then unfinished just if a revert wasn't confirmed, and just for those desks. So it is after a
-  recovery.
+- The journal is told how a recall or an undo ended before its report is printed. It's told how a
+  recovery ended too.
 - A recovery reads no state and sends no recall. It reverts just the unfinished run's desks, each
   with its saved controls and the gains that it owns. A desk counts as restored only if it
   confirmed.
+- `--undo` recalls the latest undo that's read from the history.
+- With `--steps N`, the one recall sets just what N single undos would. Each setting goes to the
+  same desk, at the value that they'd end on, so no value in between is recalled.
+
+These hold when the end of a run is entered in the history:
+
+- The run stays unfinished just if a revert wasn't confirmed, and just for those desks.
 - Only a confirmed recall adds an undo. Only a confirmed undo removes the latest, one for each of
   its steps. The latest ten are kept.
-- An undo is made with its recall's owners, and sets just what that recall set, each at the value in
-  that desk's saved state. `--undo` recalls what the latest one parses as.
-- With `--steps N`, the one recall sets just what N single undos would. Each setting has the value
-  that the last of them to set it would send, and goes to the same desk. So no value that a later
-  one would replace is recalled.
+- An undo has its recall's owners, and sets just what that recall set, each at the value in that
+  desk's saved state.
 
-That the history is saved at the end of a run and reads back as it was written, and that an undo
-parses as what was made, are only tested. So are noticing damage, that the lock keeps other runs
-out, refusing more steps than are left, and what a kill or a power cut leaves.
+What joins these rules up is only tested: that a run with `--journal` records its states there, that
+the journal enters the end of a run as it was told, and that the history and its undos are then
+saved and read back unchanged. So are noticing damage, that the lock keeps other runs out, refusing
+more steps than are left, and what a kill or a power cut leaves.
 
 **The exit code.** The command makes at most one recall, undo or recovery, and nothing else starts a
 bridge. A recall is of a snapshot that was accepted, and an undo has the steps that were asked for.
@@ -176,9 +181,9 @@ After either, the code that's chosen is 0 just if it was confirmed, 3 just if a 
 otherwise 1. After a recovery it's 0 if every revert was confirmed, and otherwise 3.
 
 The proofs stop there. They don't say that a run finishes, or that it can't crash or run out of
-memory. That a good snapshot leads to a recall, and that a bridge's good answer is noticed, are only
-tested. One rule is checked at run time: the limits in package.stet refuse any file but the
-snapshot and the journal's folder, and any program but the three bridges.
+memory. That a good snapshot, `--undo` or `--recover` starts its job, and that a bridge's good
+answer is noticed, are only tested. One rule is checked at run time: the limits in package.stet
+refuse any file but the snapshot and the journal's folder, and any program but the three bridges.
 
 ## What's only tested
 
