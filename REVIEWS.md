@@ -72,3 +72,70 @@ Each was tried. All but the last two are as README.md or NOTES.md says.
   healthy desk was blamed for another's flood.
 - Every other signal during a recall, and Ctrl-C, Ctrl-Z and Ctrl-\ on a terminal. Closed and full
   standard streams, a snapshot from a pipe, and extreme timeouts.
+
+## 2027-01-07, a second look, at bb14a0f
+
+The code is as in the review above, so its two bugs are still open. Two more were found by running
+the built tool. They're close to those, but a cure for just the inputs above could miss them.
+
+### Bugs
+
+**3. A recall can land after the reverts of a run that was never killed.**
+
+- Input: the shell-script bridges and slow.py of bug 1. While monitor sleeps, send SIGKILL to just
+  the stet-exec process that's the parent of monitor's bridge, and leave the tool running. Look at
+  the stage 2 s after the tool exits.
+- Right: the stage is as in soundcheck.json, or the run exits 3 and names monitor. Exit 1 means that
+  the desks are as they were, and NOTES.md says that no recall overlaps the reverts.
+- Seen, in 5 runs of 5: `monitor: recall failed: its bridge was killed by signal 9`, then `All three
+  desks were reverted.` and exit 1. Monitor then took the new scene (kick 12 for 5, wedge1/vocal -6
+  for -20), while the other two kept the old one. `--recover` said `There is nothing to recover.`
+- It didn't happen with a bridge that's a single process, or with SIGTERM, SIGINT or SIGHUP.
+
+**4. A signal at the very end of a run replaces its exit code.** This is rare, and the desks and the
+journal stay right.
+
+- Input: run `tmp/main demo/show.json $bridges`, read its report, poll /proc until it has no
+  children, and at once send it one SIGTERM or SIGINT. The window is under half a millisecond.
+- Right: exit 0. README.md and the ticket on Ctrl-C say that both signals are ignored from the first
+  recall on.
+- Seen, in 111 runs of 400: it printed `All three desks confirmed the snapshot.` and then died of
+  the signal, which a shell shows as 143 or 130. README.md's table then says to recover, or to check
+  every desk by hand. SIGHUP does the same, and exit 1 is lost in the same way. It was first met in
+  2 of about 4,000 runs that were sent one signal at a random moment.
+
+### For the owner to decide
+
+Each was tried.
+
+- **`--steps` can be refused where single undos work.** Cue 1 sets `fx/decay`. Cue 2 turns that
+  effect from a reverb into a delay, so the desk stops reporting `fx/decay`. Two single undos take
+  both back, but `--steps 2` exits 1 with `its state has no "fx/decay"`, and changes nothing.
+- **`--recover` with the wrong folder gives the all clear.** After an exit 3, the same relative
+  `--journal` from another working folder made a new journal, said `There is nothing to recover.`
+  and exited 0. The real journal was still unfinished.
+- **The next cue can be refused for a whole timeout after the bridges have exited.** That's if a
+  bridge handed its output to a daemon that keeps it open. The confirmed run held the journal for
+  5 s more, and the next got `Another recall is running.`
+- **A snapshot can't be a link from inside the journal's folder to outside it.** With `gig/cue.json`
+  linked to `../show.json`, `--journal gig` gives exit 2, `access is denied` and advice to edit
+  package.stet. It works with a journal elsewhere.
+- **A state that isn't quite JSON looks like a missing id.** With one Latin-1 letter, or the
+  `-Infinity` that Python writes for a closed fader, the capture waits out its timeout and says `no
+  line had the request's id`. That's as specified, but it points away from the fault.
+
+### What else was tried, and was right
+
+- About 12,900 recalls and undos with a journal, against a model. The bridges exited,
+  stalled, rejected and closed their pipes at random moments, and the tool and its recoveries were
+  killed at random. The desks always agreed once it was recovered, and no stray file was left.
+- Odd names for the snapshot, the journal and the bridges, options in any order, and one journal
+  inside another. Four runs racing to make the same journal, 100 times.
+- Odd names for controls, CRLF, byte-order marks, repeated members, and the deepest value that's
+  accepted (9,999), through an undo and a recovery. 6.5 million controls a desk took 22 s or less
+  for each of a recall, a recovery and an undo.
+- Starting with SIGCHLD ignored, all signals blocked, one core, or 8 to 40 open files allowed. The
+  tool's own file replaced during a run, and its terminal closed.
+- Storms of signals to its group while new bridges start, and Ctrl-C after 100,000 other signals.
+- Bridges wrapped in `setsid`, `timeout`, `tee`, job control or `trap 'kill 0' EXIT`, each through a
+  timeout, a crash, and a kill with its recovery.
