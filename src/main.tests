@@ -637,6 +637,22 @@ test "with nothing unfinished, a recovery starts no bridge" with scenarios {
   })
 }
 
+const no_journal = CommandResult { exit_code: 2, stderr: "There is no journal in that folder.\n" }
+
+test "a recovery with the wrong folder gives no all clear, and makes nothing" with scenarios {
+  with_show(() => {
+    Stage.plan_mishap(:monitor, "recall", :reject)
+    fail_revert(:monitor)
+    expect run_next(journaled).exit_code == 3
+    write_file("other/setlist.txt", "intro\n")
+    folder = each("jornal", "gig/journal", "other")
+    changes = main_host().edit_disk(disk => disk.changes_tried)
+    expect run_next(recovery.replace("journal journal", "journal {folder}")) == no_journal
+    expect main_host().edit_disk(disk => disk.changes_tried) == changes and Exec.calls.size == 3
+    expect run_next(recovery) == recovered
+  })
+}
+
 test "each exit 3 narrows the recovery to the desks that it says to check" with scenarios {
   with_show(() => {
     Stage.plan_mishap(:monitor, "recall", :reject)
