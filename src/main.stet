@@ -134,6 +134,10 @@ fn run_with_journal(folder: Path, job: Job, options: Options) -> u8 {
     }
   }
 
+  // A recovery only gives the all clear for a journal that it has read, and makes no folder.
+  claim if job is :recover and result == 0 { journal.decode returned some(_) }
+  claim if job is :recover { io.Folder.open_or_create never called }
+
   // An undo is of the latest recalls that are left, and is noted with as many steps as it takes.
   claim before recall_and_report(purpose, show, _) {
     match job {
