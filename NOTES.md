@@ -25,6 +25,7 @@ None.
 11. A confirmed undo of N steps leaves the mix, and what can still be undone, as N single undos
     would.
 12. No scene in between is ever sent to a desk.
+13. `--recover` exits 0 only if it found a journal.
 
 ## Other rules
 
@@ -52,9 +53,11 @@ None.
 - Success is reported on standard output, and a failure on standard error. If standard output can't
   be written, the success goes to standard error too. A lost report never changes the exit code.
 - The command line and the snapshot are judged before the journal is opened. Then a journal that's
-  in use comes before one that's damaged, and an unfinished run before having too few to undo.
+  in use comes before one that's missing or damaged, and an unfinished run before having too few to
+  undo.
 - A run uses the journal until it exits, which includes the wait for its bridges to exit.
-- A folder without the journal's file is an empty journal, and its other files are left alone.
+- To a recall or an undo, a folder without the journal's file is an empty journal. Its other files
+  are left alone.
 - If the folder is deleted or moved during a run, that run's later saves fail.
 - A cancel that comes while the reverts are being saved still cancels.
 - If the journal can't be brought up to date, the run may stay unfinished, even if it was confirmed

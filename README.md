@@ -28,7 +28,7 @@ every desk is sent the state that it had before, and the report says which desk 
 |-|-|
 | 0 | All three desks confirmed the snapshot or the undo, or there's nothing left to recover. |
 | 1 | The recall failed or was canceled. Either no desk was changed, or all three confirmed their reverts. |
-| 2 | The command line, the snapshot or the journal is wrong or can't be read, or too few recalls are left to undo. No bridge was started. |
+| 2 | The command line, the snapshot or the journal is wrong or can't be read, `--recover` found no journal, or too few recalls are left to undo. No bridge was started. |
 | 3 | A desk didn't confirm its revert, so check that desk by hand, or run `--recover`. |
 | 4 | Another run is using the journal, or the last one is unfinished. No bridge was started. |
 | Any other | The tool itself crashed or was killed. Run `--recover`, or without a journal check every desk by hand. |
@@ -46,8 +46,8 @@ tool itself crashes, gets SIGKILL or loses power.
 
 ## The journal
 
-`--journal FOLDER` keeps what's needed to undo and recover, and makes the folder if it's missing.
-One run uses it at a time. With it, `--undo` or `--recover` may replace the snapshot.
+`--journal FOLDER` keeps what's needed to undo and recover. A recall or an undo makes the folder if
+it's missing. One run uses it at a time. With it, `--undo` or `--recover` may replace the snapshot.
 
 The states are saved before the first recall is sent, safe from a power cut. If they can't be, no
 recall is sent. The run is then *unfinished* until every desk has confirmed its recall, or every
@@ -58,6 +58,8 @@ and the exit code still tells of the desks.
 
 - **`--recover`** sends each desk its saved revert, less any gain that it doesn't own. It reads no
   state and ignores signals. After an exit 3, it only goes to the desks that were named to check.
+  A folder holds no journal until a recall's states have been saved there. Without one, it says
+  `There is no journal in that folder.`, exits 2 and makes nothing.
 - **`--undo`** takes back the latest confirmed recall, and each further undo the one before, up to
   ten. It recalls just the settings that the recall set, at the values that were read before it, and
   a gain through its owner alone. In all else it's a recall. There's no redo.
@@ -155,6 +157,7 @@ hold of a run that uses a journal:
   recorded once a durable save has succeeded.
 - The journal is told how a recall or an undo ended before its report is printed. It's told how a
   recovery ended too.
+- `--recover` only chooses exit code 0 if it has read and decoded a journal.
 - A recovery reads no state and sends no recall. It reverts just the unfinished run's desks, each
   with its saved controls and the gains that it owns. A desk counts as restored only if it
   confirmed.

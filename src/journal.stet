@@ -14,27 +14,35 @@ const checksum_size = 4
 // Other runs are kept out until this is dropped, or the process dies.
 pub type Journal { path: Path, folder: io.Folder, lock: io.Lock, pub readonly history: History }
 
-pub type Unusable = in_use | damaged
+pub type Unusable = in_use | damaged | absent
 
-// Makes the folder if it's missing.
-pub fn open(path: Path) -> Journal {
+// A folder holds no journal until a recall's states have been saved there. Unless it `must_exist`,
+// that counts as an empty history, and a missing folder is made.
+pub fn open(path: Path, must_exist: Bool) -> Journal {
   // Nothing is overwritten, and the history is only read under the lock.
   claim never uses files except [
     files.read,
     io.Folder.open_or_create,
+    io.Folder.open_to_edit,
     io.Folder.lock,
     io.Folder.sync,
   ]
   claim before load(_) { io.Folder.lock(shared: false) returned _ }
 
-  folder = io.Folder.open_or_create(path)
+  folder = if must_exist {
+    io.Folder.open_to_edit(path) catch io.Error { reason: :missing, .. } { fail Unusable.absent }
+  } else {
+    io.Folder.open_or_create(path)
+  }
+
   lock = folder.lock(wait: 0s) catch io.Error { reason: :busy, .. } { fail Unusable.in_use }
 
   // The last run may have died before its save was durable. A power cut mustn't bring back a run
   // that this one reports as finished.
   folder.sync()
-  history = load(folder)
-  Journal { path, folder, lock, history }
+  saved = load(folder)
+  if must_exist and saved is none { fail Unusable.absent }
+  Journal { path, folder, lock, history: saved else History.new() }
 }
 
 pub Journal is Recorder {
@@ -52,7 +60,8 @@ pub Journal is Recorder {
     @history.begin(Snapshot { owners: snapshot.owners, desks: states })
     @save() catch e {
       // A save can fail after its file is in place. If it may have, `finish` takes the record back.
-      @history = load(@folder) catch _ { return :failed(e.unquoted()) }
+      saved = load(@folder) catch _ { return :failed(e.unquoted()) }
+      @history = saved else History.new()
       return :failed(e.unquoted())
     }
 
@@ -83,8 +92,8 @@ fn Journal.save(self) {
   if not is_in_place { fail io.error(@path, :changed) }
 }
 
-fn load(folder: io.Folder) -> History {
-  contents = folder.read(file_name) catch io.Error { reason: :missing, .. } { return History.new() }
+fn load(folder: io.Folder) -> History? {
+  contents = folder.read(file_name) catch io.Error { reason: :missing, .. } { return none }
   decode(contents) else fail Unusable.damaged
 }
 

@@ -151,10 +151,11 @@ fn run_with_journal(folder: Path, job: Job, options: Options) -> u8 {
     }
   }
 
-  var opened = journal.open(folder) catch e {
+  var opened = journal.open(folder, must_exist: job is :recover) catch e {
     return match e {
       Unusable(:in_use) => io.report(4, "Another recall is running.")
       Unusable(:damaged) => io.report(2, damage_report)
+      Unusable(:absent) => io.report(2, "There is no journal in that folder.")
       io.Error(cause) => io.report(2, "recall: the journal can't be opened: {cause}")
     }
   }

@@ -632,12 +632,17 @@ test "a recovery puts back a recall that was killed halfway, and reads no state"
 
 test "with nothing unfinished, a recovery starts no bridge" with scenarios {
   with_show(() => {
+    expect run_next(journaled).exit_code == 0
     expect run_next(recovery) == nothing_to_recover
-    expect Exec.calls.is_empty()
+    expect Exec.calls.size == 3
   })
 }
 
 const no_journal = CommandResult { exit_code: 2, stderr: "There is no journal in that folder.\n" }
+
+fn disk_contents() -> (Map<Text, List<u8>>, Map<Text, Bool>) {
+  main_host().edit_disk(disk => (disk.files, disk.folders))
+}
 
 test "a recovery with the wrong folder gives no all clear, and makes nothing" with scenarios {
   with_show(() => {
@@ -646,10 +651,26 @@ test "a recovery with the wrong folder gives no all clear, and makes nothing" wi
     expect run_next(journaled).exit_code == 3
     write_file("other/setlist.txt", "intro\n")
     folder = each("jornal", "gig/journal", "other")
-    changes = main_host().edit_disk(disk => disk.changes_tried)
+    before = disk_contents()
     expect run_next(recovery.replace("journal journal", "journal {folder}")) == no_journal
-    expect main_host().edit_disk(disk => disk.changes_tried) == changes and Exec.calls.size == 3
+    expect disk_contents() == before and Exec.calls.size == 3
     expect run_next(recovery) == recovered
+  })
+}
+
+test "a folder holds no journal until a recall's states have been saved there" with scenarios {
+  with_show(() => {
+    expect run_next(undo) == nothing_to_undo and run_next(recovery) == no_journal
+
+    Stage.plan_mishap(:monitor, "read", :hang)
+    first = start_command(journaled)
+    wait(1s)
+    expect run_command(recovery) == in_use
+    expect first.wait_for_exit(1m) == 1 and run_next(recovery) == no_journal
+
+    kill_halfway(journaled)
+    scenarios.remove_file(journal_file)
+    expect run_next(recovery) == no_journal and Exec.calls.size == 6
   })
 }
 
@@ -813,7 +834,13 @@ test "however a run dies, a recovery leaves it whole or taken back, and undo kno
     ran = simulate(() => run_next(if is_undo { undo } else { journaled }))
     Stage.drop_plan()
     if each(false, true) { scenarios.power_loss() }
-    expect run_next(recovery).exit_code == 0
+    if read_file_bytes(journal_file) is none {
+      expect not Stage.requests().any(((_, kind)) => kind == "recall")
+      expect run_next(recovery) == no_journal
+    } else {
+      expect run_next(recovery).exit_code == 0
+    }
+
     wait(2h)
 
     // Only a run that couldn't note its success may be taken back after it.
@@ -838,7 +865,7 @@ test "however a recovery dies, it can be run again" with scenarios {
 test "once there's nothing to recover, a power cut doesn't bring it back" with scenarios {
   with_show(() => {
     kill_halfway(journaled)
-    set_disk_fault(:error_after(3))  // The new file is in place, but its name isn't synced.
+    set_disk_fault(:error_after(2))  // The new file is in place, but its name isn't synced.
     expect run_next(recovery).stderr.contains("couldn't be brought up to date")
     set_disk_fault(:ok)
     expect run_next(recovery) == nothing_to_recover

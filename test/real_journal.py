@@ -18,6 +18,7 @@ CONFIRMED = "All three desks confirmed the snapshot.\n"
 UNDONE = "All three desks confirmed the undo.\n"
 REVERTED = "All three desks were reverted.\n"
 UNFINISHED = "The last recall is unfinished. Run with --recover.\n"
+NO_JOURNAL = "There is no journal in that folder.\n"
 LOCKED = 'failed: the desk rejected it: "locked"\n'
 
 # In the build that the tests get, Stet's runtime logs this when it kills a helper.
@@ -295,7 +296,15 @@ def test_sigterm_to_the_tool_alone_cancels():
     wait_for("busy")
     tool.send_signal(signal.SIGTERM)
     expect(tool, 1, "", "The recall was canceled.\nNo desk was changed.\n")
-    expect(start("--recover"), 0, "There is nothing to recover.\n")
+    expect(start("--recover"), 2, "", NO_JOURNAL)
+
+
+def test_a_recovery_without_a_journal_makes_nothing():
+    expect(start("--recover"), 2, "", NO_JOURNAL)
+    assert not os.path.exists("gig")
+    os.makedirs("gig/journal")
+    expect(start("--recover"), 2, "", NO_JOURNAL)
+    assert os.listdir("gig/journal") == [] and started() == []
 
 
 def test_no_recall_is_sent_unless_the_next_run_would_find_the_reverts():
@@ -354,6 +363,7 @@ else:
         test_a_journal_from_before_steps_is_taken_back_the_same_way,
         test_a_killed_run_lets_go_and_its_recall_never_lands,
         test_sigterm_to_the_tool_alone_cancels,
+        test_a_recovery_without_a_journal_makes_nothing,
         test_no_recall_is_sent_unless_the_next_run_would_find_the_reverts,
         test_a_file_size_limit_is_a_failed_save,
         test_large_states_and_odd_values_come_back_as_they_were_written,
