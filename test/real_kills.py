@@ -5,6 +5,7 @@ Each bridge is a wrapper script. Its child is this file, which plays demo/bridge
 a desk's name.
 """
 import contextlib
+import itertools
 import json
 import os
 import runpy
@@ -19,9 +20,27 @@ DESKS = ["foh", "monitor", "broadcast"]
 SELF = os.path.abspath(__file__)
 DEMO = os.path.join(os.path.dirname(SELF), "..", "demo")
 REVERTED = "All three desks were reverted.\n"
+UNFINISHED = "The last recall is unfinished. Run with --recover.\n"
+RUNNING = "Another recall is running.\n"
 
+
+def in_shell(prefix):
+    return f'#!/bin/sh\n{prefix} "{sys.executable}" "{SELF}" "$@"\nexit $?\n'
+
+
+def in_python(options):
+    call = f"subprocess.call([sys.executable, {SELF!r}, sys.argv[1]], {options})"
+    return f"#!{sys.executable}\nimport subprocess, sys\nsys.exit({call})\n"
+
+
+# Each but the first keeps from its child something that the child could be known by.
 WRAPPERS = {
-    "shell": f'#!/bin/sh\n"{sys.executable}" "{SELF}" "$@"\nexit $?\n',
+    "shell": in_shell(""),
+    "redirections": in_shell("exec" + "".join(f" {n}>/dev/null" for n in range(3, 10)) + ";"),
+    "no variables": in_shell("env -i"),
+    "own limits": in_shell("ulimit -f 100000;"),
+    "no descriptors": in_python("close_fds=True"),
+    "daemon": in_python("close_fds=True, start_new_session=True, env={}"),
 }
 
 
@@ -53,11 +72,11 @@ def read(path):
         return file.read()
 
 
-def launch(*words):
+def launch(*words, timeout="60s"):
     bridges = [f"--{desk}=./wrapper" for desk in DESKS]
     # Files and not pipes, which a leftover would keep open.
     with open("out", "w") as out, open("err", "w") as err:
-        command = [os.environ["PROGRAM"], "--timeout=60s", *bridges, *words]
+        command = [os.environ["PROGRAM"], f"--timeout={timeout}", *bridges, *words]
         return subprocess.Popen(command, stdout=out, stderr=err)
 
 
@@ -69,6 +88,16 @@ def expect(tool, exit_code, stdout="", stderr=""):
 def children(pid):
     tasks = os.listdir(f"/proc/{pid}/task")
     return [int(n) for task in tasks for n in read(f"/proc/{pid}/task/{task}/children").split()]
+
+
+def family(pid):
+    return [pid] + [below for child in children(pid) for below in family(child)]
+
+
+def watchers(tool):
+    """Returns the tool's child that monitor's bridge runs under, and its other children."""
+    [own] = [child for child in children(tool.pid) if int(os.readlink("busy")) in family(child)]
+    return own, [child for child in children(tool.pid) if child != own]
 
 
 def kill(pids):
@@ -114,7 +143,25 @@ def test_a_killed_runs_recall_doesnt_land_after_its_recovery():
         expect(recovery, 0, REVERTED)
 
 
+def test_whatever_dies_with_the_tool_a_recovery_is_refused_or_final():
+    for wrapper in WRAPPERS:
+        for kills_own, kills_others in itertools.product([False, True], repeat=2):
+            with a_recall_that_must_not_last(wrapper, "--journal=journal") as tool:
+                own, others = watchers(tool)
+                kill([tool.pid] + [own] * kills_own + others * kills_others)
+                tool.wait()
+                if kills_own:
+                    sent = read("requests")
+                    recovery = launch("--recover", "--journal=journal", timeout="300ms")
+                    expect(recovery, 4, "", RUNNING)
+                    expect(launch("--undo", "--journal=journal"), 4, "", UNFINISHED)
+                    assert read("requests") == sent
+                    release()
+                expect(launch("--recover", "--journal=journal"), 0, REVERTED)
+
+
 if len(sys.argv) > 1:
     bridge(sys.argv[1])
 else:
     test_a_killed_runs_recall_doesnt_land_after_its_recovery()
+    test_whatever_dies_with_the_tool_a_recovery_is_refused_or_final()
