@@ -26,6 +26,8 @@ None.
     would.
 12. No scene in between is ever sent to a desk.
 13. `--recover` exits 0 only if it found a journal.
+14. Once the tool says that the desks were reverted, no earlier recall lands on them, within
+    README.md's limit.
 
 ## Other rules
 
@@ -58,6 +60,9 @@ None.
 - A run uses the journal until it exits, which includes the wait for its bridges to exit.
 - To a recall or an undo, a folder without the journal's file is an empty journal. Its other files
   are left alone.
+- Only a recovery of an unfinished run waits for leftovers, and it never kills one. It has the
+  journal meanwhile. A leftover of any earlier run or recovery with that journal holds it up.
+- A run goes ahead without bridges.lock if that can't be made, as on a full disk.
 - If the folder is deleted or moved during a run, that run's later saves fail.
 - A cancel that comes while the reverts are being saved still cancels.
 - If the journal can't be brought up to date, the run may stay unfinished, even if it was confirmed

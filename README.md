@@ -30,7 +30,7 @@ every desk is sent the state that it had before, and the report says which desk 
 | 1 | The recall failed or was canceled. Either no desk was changed, or all three confirmed their reverts. |
 | 2 | The command line, the snapshot or the journal is wrong or can't be read, `--recover` found no journal, or too few recalls are left to undo. No bridge was started. |
 | 3 | A desk didn't confirm its revert, so check that desk by hand, or run `--recover`. |
-| 4 | Another run is using the journal, or the last one is unfinished. No bridge was started. |
+| 4 | Another run is using the journal, a killed run's bridge is still there, or the last run is unfinished. No bridge was started. |
 | Any other | The tool itself crashed or was killed. Run `--recover`, or without a journal check every desk by hand. |
 
 A recall's exit code is the same even if its report can't be written.
@@ -66,6 +66,25 @@ and the exit code still tells of the desks.
 - **`--undo --steps N`** takes back the latest N together, from 1 to 10. Each desk is read once and
   sent one recall, which leaves things as N single undos would, so no scene in between is heard. If
   it isn't confirmed, all N can still be undone. With fewer left, it says how many and undoes none.
+
+## Leftover processes
+
+Each bridge runs under a watcher, a child of the tool that ends all of the bridge's processes when
+the bridge or the tool ends. If a watcher gets SIGKILL, as from killing all that `pidof` gives for
+the tool's path, those processes are left over, and one may yet apply its recall.
+
+**`--recover`** waits up to one timeout for the leftovers of the journal's earlier runs. If any is
+still there, it sends nothing and exits 4 with `Another recall is running.` Try again, or find the
+bridge with `ps` and kill it first. It knows a leftover by either of two marks that it inherits:
+
+- Descriptor 10, which holds a lock on bridges.lock in the journal's folder.
+- A limit on file size (`ulimit -f`) of over 2 EiB, which is looked for in /proc. It isn't set if
+  the tool has a limit of its own.
+
+**The limit.** `--recover` can't notice a process that has neither mark. That's one that has both
+closed the descriptor and had its file size limit changed, or one whose bridge was started by a
+build from before the marks. Nor can the tool notice work that a bridge has handed to something that
+it didn't start, such as a service or another machine. A recall can still land late from there.
 
 ## A snapshot
 
@@ -158,6 +177,8 @@ hold of a run that uses a journal:
 - The journal is told how a recall or an undo ended before its report is printed. It's told how a
   recovery ended too.
 - `--recover` only chooses exit code 0 if it has read and decoded a journal.
+- A recovery only starts once a look for leftovers has found none. If some are still found, it exits
+  4 and the journal isn't told of a recovery. Marking and finding them is only tested.
 - A recovery reads no state and sends no recall. It reverts just the unfinished run's desks, each
   with its saved controls and the gains that it owns. A desk counts as restored only if it
   confirmed.
@@ -186,7 +207,8 @@ otherwise 1. After a recovery it's 0 if every revert was confirmed, and otherwis
 The proofs stop there. They don't say that a run finishes, or that it can't crash or run out of
 memory. That a good snapshot, `--undo` or `--recover` starts its job, and that a bridge's good
 answer is noticed, are only tested. One rule is checked at run time: the limits in package.stet
-refuse any file but the snapshot and the journal's folder, and any program but the three bridges.
+refuse any file but the snapshot, the journal's folder and /proc, and any program but the three
+bridges.
 
 ## What's only tested
 
@@ -202,5 +224,6 @@ written.
   signal it and stall it.
 - test/real_journal.py runs it with a journal on a real disk, kills it and takes its folder away.
   It also undoes test/song.journal, which was written before there was `--steps`.
+- test/real_kills.py kills the tool and its watchers while a recall waits behind a wrapper script.
 
 No real desk has been tried, and a bridge's confirmation is taken on trust.

@@ -6,6 +6,7 @@ import tasks
 import ./desk { Desk, Fault, PerDesk, Settings }
 import ./exchange { Exchange }
 import ./interrupts { Interrupts }
+import ./leftovers { Marks }
 import ./lines { LineBuffer }
 import ./protocol { Answer, Request }
 import ./recall { Desks }
@@ -23,6 +24,7 @@ type Phase = before_recall | canceled | recalling
 pub type Bridges {
   commands: PerDesk<Command>,
   timeout: Duration,
+  marks: Marks,
   phase: Phase = :before_recall,
   running: Children<Desk>,
   output: Map<Desk, LineBuffer>,          // Of each desk's latest bridge.
@@ -38,9 +40,13 @@ pub type Bridges {
   }
 
 // `timeout` is how long a bridge has for each answer. A bridge starts when it's first needed.
-pub fn Bridges.new(take commands: PerDesk<Command>, timeout: Duration) -> Bridges {
+pub fn Bridges.new(
+  take commands: PerDesk<Command>,
+  timeout: Duration,
+  take marks: Marks,
+) -> Bridges {
   running = Children<Desk>.new(max_queued_bytes: system.no_limit)
-  Bridges { commands, timeout, running, output: Map(), exchanges: Map(), last_id: 0 }
+  Bridges { commands, timeout, marks, running, output: Map(), exchanges: Map(), last_id: 0 }
 }
 
 pub Bridges is Desks {
@@ -198,7 +204,7 @@ fn Bridges.begin_if_unsent(edit self, desk: Desk) {
   edit exchange = @exchanges.get(desk) else return
   if exchange.progress is not :unsent(_) { return }
   if not @running.has(desk) {
-    _ = @running.add(desk, start(@commands.at(desk)))
+    _ = @running.add(desk, start(@commands.at(desk), @marks))
     @output[desk] = LineBuffer.new()
   }
 
@@ -206,8 +212,8 @@ fn Bridges.begin_if_unsent(edit self, desk: Desk) {
   _ = @running.send(desk, exchange.begin())
 }
 
-fn start(command: Command) -> exec.StartResult {
-  options = exec.Start {
+fn start(command: Command, marks: Marks) -> exec.StartResult {
+  var options = exec.Start {
     input: :pipe,
     output: :pipe,
     error: :inherit,
@@ -216,6 +222,7 @@ fn start(command: Command) -> exec.StartResult {
     input_permit: exec.any_input(),
   }
 
+  marks.put_on(edit options)
   exec.start(command, options)
 }
 

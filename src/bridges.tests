@@ -23,7 +23,8 @@ const locked: Answer = :failed(:rejected("locked"))
 const asked: ScriptStep = :read_until("\n")
 
 fn with_bridges(story: fn(edit Bridges)) {
-  var bridges = Bridges.new(PerDesk { foh: "foh", monitor: "monitor", broadcast: "broadcast" }, 5s)
+  commands: PerDesk<Command> = PerDesk { foh: "foh", monitor: "monitor", broadcast: "broadcast" }
+  var bridges = Bridges.new(commands, 5s, leftovers.no_marks())
   story(edit bridges)
   bridges.close()
 }

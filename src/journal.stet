@@ -5,6 +5,7 @@ import crc
 import io
 import ./desk { PerDesk, Settings }
 import ./history { History }
+import ./leftovers { Marks }
 import ./recall { Faults, Outcome, Purpose, Recorder }
 import ./snapshot { Snapshot }
 
@@ -74,6 +75,14 @@ pub Journal is Recorder {
     @save() catch e { return :failed(e.unquoted()) }
     :saved
   }
+}
+
+// These let a later recovery find what's left of this run's bridges.
+pub fn Journal.marks(self) -> Marks { leftovers.marks_for(@folder) }
+
+// Returns false if something of an earlier run's bridges is still there after `timeout`.
+pub fn Journal.wait_for_leftovers(self, timeout: Duration) -> Bool {
+  leftovers.wait_for_marked(@folder, timeout)
 }
 
 pub fn Journal.note_recovery(edit self, faults: Faults) {

@@ -12,6 +12,7 @@ import ./desk { PerDesk }
 import ./history { History }
 import ./interrupts { Interrupts, StopSignals }
 import ./journal { Journal, NoJournal, Unusable }
+import ./leftovers { Marks }
 import ./recall { Desks, Purpose, Recorder, Steps }
 import ./report
 import ./snapshot { Snapshot }
@@ -34,6 +35,7 @@ data Options {
     "give just one of SNAPSHOT, --undo and --recover",
     steps is none or undo, "--steps needs --undo"
 
+const in_use_report: LogLine = "Another recall is running."
 const damage_report: LogLine = "recall: the journal is damaged"
 
 type Job = recall(Snapshot) | undo(Steps) | recover
@@ -102,7 +104,9 @@ fn main() -> u8 {
         run_with_journal(folder.path(), job, options)
       } else {
         :recall(show) = job else panic("the other jobs need a journal")
-        with Recorder = NoJournal {} { recall_and_report(:recall, show, options) }
+        with Recorder = NoJournal {} {
+          recall_and_report(:recall, show, options, leftovers.no_marks())
+        }
       }
     }
   })
@@ -153,7 +157,7 @@ fn run_with_journal(folder: Path, job: Job, options: Options) -> u8 {
 
   var opened = journal.open(folder, must_exist: job is :recover) catch e {
     return match e {
-      Unusable(:in_use) => io.report(4, "Another recall is running.")
+      Unusable(:in_use) => io.report(4, in_use_report)
       Unusable(:damaged) => io.report(2, damage_report)
       Unusable(:absent) => io.report(2, "There is no journal in that folder.")
       io.Error(cause) => io.report(2, "recall: the journal can't be opened: {cause}")
@@ -164,19 +168,35 @@ fn run_with_journal(folder: Path, job: Job, options: Options) -> u8 {
     :recover => recover_and_report(edit opened, options)
     _ if opened.history.unfinished is not none =>
       io.report(4, "The last recall is unfinished. Run with --recover.")
-    :recall(show) => with Recorder = edit opened { recall_and_report(:recall, show, options) }
+    :recall(show) => {
+      marks = opened.marks()
+      with Recorder = edit opened { recall_and_report(:recall, show, options, marks) }
+    }
     :undo(steps) => {
       left = opened.history.undos.size
       if left == 0 { return io.report(2, "There is nothing to undo.") }
       if left < steps { return io.report(2, "Only {left} can be undone.") }
       undo = opened.history.undo(steps) catch _ { return io.report(2, damage_report) }
-      with Recorder = edit opened { recall_and_report(:undo(steps), undo, options) }
+      marks = opened.marks()
+      with Recorder = edit opened { recall_and_report(:undo(steps), undo, options, marks) }
     }
   }
 }
 
 fn recover_and_report(edit opened: Journal, options: Options) -> u8 {
-  claim recall.recover.calls.size == if old opened.history.unfinished is none { 0 } else { 1 }
+  // An unfinished run is recovered just if nothing was found to be left of its bridges.
+  claim before recall.recover(_) { leftovers.wait_for_marked returned true }
+  claim recall.recover.calls.size
+    == if old opened.history.unfinished is none or leftovers.wait_for_marked returned false {
+      0
+    } else {
+      1
+    }
+
+  claim if leftovers.wait_for_marked returned false {
+    result == 4 and Journal.note_recovery never called
+  }
+
   claim every recall.recover(_) returned faults { result == report.recovery_exit_code(faults) }
 
   // The journal is told how the recovery ended.
@@ -187,7 +207,8 @@ fn recover_and_report(edit opened: Journal, options: Options) -> u8 {
     return 0
   }
 
-  var desks = Bridges.new(bridge_commands(options), options.timeout)
+  if not opened.wait_for_leftovers(options.timeout) { return io.report(4, in_use_report) }
+  var desks = Bridges.new(bridge_commands(options), options.timeout, opened.marks())
   faults = with Desks = edit desks { recall.recover(unfinished) }
   opened.note_recovery(faults) catch e { print_journal_failure(e.unquoted()) }
   if recall.is_clear(faults) {
@@ -200,7 +221,7 @@ fn recover_and_report(edit opened: Journal, options: Options) -> u8 {
   report.recovery_exit_code(faults)
 }
 
-fn recall_and_report(purpose: Purpose, show: Snapshot, options: Options) -> u8 {
+fn recall_and_report(purpose: Purpose, show: Snapshot, options: Options, take marks: Marks) -> u8 {
   proved require show.has_owners_gains()
 
   claim recall.run.calls.size == 1
@@ -216,7 +237,7 @@ fn recall_and_report(purpose: Purpose, show: Snapshot, options: Options) -> u8 {
       and identical(noted_outcome, outcome)
   }
 
-  var desks = Bridges.new(bridge_commands(options), options.timeout)
+  var desks = Bridges.new(bridge_commands(options), options.timeout, marks)
   outcome = with Desks = edit desks { recall.run(show) }
 
   // First, so that the report is the last thing written.

@@ -1,5 +1,6 @@
 // These tests run the real main on a simulated machine.
 import exec
+import io
 import json { Json }
 import sim
 import unix
@@ -694,6 +695,46 @@ test "each exit 3 narrows the recovery to the desks that it says to check" with 
     started = Exec.calls.size
     expect run_and_list(recovery) == (recovered, [(:broadcast, "revert")])
     expect Exec.calls.size == started + 1
+  })
+}
+
+test "a recovery waits one timeout for what's left of a killed run, and no longer" with scenarios {
+  with_show(() => {
+    kill_halfway(journaled)
+    Stage.forget_ids()
+    leftover = main_host().run_function(() => io.lock("journal/bridges.lock", shared: true))
+    process = start_command(recovery)
+    wait(4900ms)
+    expect process.exit_code() is none and Exec.calls.size == 3
+    if each(false, true) {
+      _ = take leftover
+      expect process.wait_for_exit(200ms) == 0
+    } else {
+      expect process.wait_for_exit(200ms) == 4 and process.stderr() == in_use.stderr
+      expect Exec.calls.size == 3 and run_next(journaled) == unfinished
+      _ = take leftover
+      expect run_next(recovery) == recovered
+    }
+
+    expect Stage.heard() == soundcheck_mix()
+  })
+}
+
+test "the bridges of a recall, an undo and a recovery all carry the journal's lock" with scenarios {
+  with_show(() => {
+    expect run_next(journaled).exit_code == 0
+    kill_halfway(undo)
+    expect run_next(recovery) == recovered
+    expect Exec.start_settings.count(start => start.extra_fds.size == 1) == 9
+  })
+}
+
+test "a recovery goes ahead where the bridges' lock can't be made" with scenarios {
+  with_show(() => {
+    kill_halfway(journaled)
+    scenarios.remove_file("journal/bridges.lock")
+    set_disk_fault(:full)
+    expect run_next(recovery).exit_code == 0 and Stage.heard() == soundcheck_mix()
   })
 }
 

@@ -5,6 +5,7 @@ Each bridge is a wrapper script. Its child is this file, which plays demo/bridge
 a desk's name.
 """
 import contextlib
+import ctypes
 import itertools
 import json
 import os
@@ -55,6 +56,7 @@ def bridge(desk):
                 wait_for("release")
             yield line
 
+    signal.signal(signal.SIGPIPE, signal.SIG_DFL)  # A leftover ends quietly when it answers.
     os.environ["STAGE"] = "stage.json"
     sys.stdin = requests(sys.stdin)
     runpy.run_path(f"{DEMO}/bridge.py")
@@ -160,8 +162,16 @@ def test_whatever_dies_with_the_tool_a_recovery_is_refused_or_final():
                 expect(launch("--recover", "--journal=journal"), 0, REVERTED)
 
 
+def test_a_leftover_that_has_exited_holds_up_no_recovery():
+    """From here on this script adopts the leftovers, and never collects them."""
+    set_child_subreaper = 36
+    assert ctypes.CDLL(None).prctl(set_child_subreaper, 1, 0, 0, 0) == 0
+    test_a_killed_runs_recall_doesnt_land_after_its_recovery()
+
+
 if len(sys.argv) > 1:
     bridge(sys.argv[1])
 else:
     test_a_killed_runs_recall_doesnt_land_after_its_recovery()
     test_whatever_dies_with_the_tool_a_recovery_is_refused_or_final()
+    test_a_leftover_that_has_exited_holds_up_no_recovery()
