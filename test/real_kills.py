@@ -21,6 +21,7 @@ DESKS = ["foh", "monitor", "broadcast"]
 SELF = os.path.abspath(__file__)
 DEMO = os.path.join(os.path.dirname(SELF), "..", "demo")
 REVERTED = "All three desks were reverted.\n"
+KILLED = "recall failed: its bridge was killed by signal 9\n"
 UNFINISHED = "The last recall is unfinished. Run with --recover.\n"
 RUNNING = "Another recall is running.\n"
 
@@ -162,6 +163,12 @@ def test_whatever_dies_with_the_tool_a_recovery_is_refused_or_final():
                 expect(launch("--recover", "--journal=journal"), 0, REVERTED)
 
 
+def test_a_recall_doesnt_land_after_a_live_runs_reverts():
+    with a_recall_that_must_not_last("shell") as tool:
+        kill([watchers(tool)[0]])
+        expect(tool, 1, "", f"monitor: {KILLED}{REVERTED}")
+
+
 def test_a_leftover_that_has_exited_holds_up_no_recovery():
     """From here on this script adopts the leftovers, and never collects them."""
     set_child_subreaper = 36
@@ -174,4 +181,5 @@ if len(sys.argv) > 1:
 else:
     test_a_killed_runs_recall_doesnt_land_after_its_recovery()
     test_whatever_dies_with_the_tool_a_recovery_is_refused_or_final()
+    test_a_recall_doesnt_land_after_a_live_runs_reverts()
     test_a_leftover_that_has_exited_holds_up_no_recovery()
