@@ -169,6 +169,20 @@ def test_a_recall_doesnt_land_after_a_live_runs_reverts():
         expect(tool, 1, "", f"monitor: {KILLED}{REVERTED}")
 
 
+def test_whatever_dies_under_a_live_run_its_reverts_are_final():
+    for wrapper, options in zip(WRAPPERS, itertools.cycle([[], ["--journal=journal"]])):
+        for victims in ["wrapper", "watcher", "watcher and wrapper", "every watcher"]:
+            with a_recall_that_must_not_last(wrapper, *options) as tool:
+                own, others = watchers(tool)
+                kill(
+                    [own] * ("watcher" in victims)
+                    + children(own) * ("wrapper" in victims)
+                    + others * ("every" in victims)
+                )
+                assert tool.wait(90) == 1 and read("err").endswith(REVERTED), read("err")
+                assert f"monitor: {KILLED}" in read("err"), read("err")
+
+
 def test_a_leftover_that_has_exited_holds_up_no_recovery():
     """From here on this script adopts the leftovers, and never collects them."""
     set_child_subreaper = 36
@@ -182,4 +196,5 @@ else:
     test_a_killed_runs_recall_doesnt_land_after_its_recovery()
     test_whatever_dies_with_the_tool_a_recovery_is_refused_or_final()
     test_a_recall_doesnt_land_after_a_live_runs_reverts()
+    test_whatever_dies_under_a_live_run_its_reverts_are_final()
     test_a_leftover_that_has_exited_holds_up_no_recovery()
