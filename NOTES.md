@@ -45,6 +45,10 @@ None.
   the report doesn't mention the first try. A try that goes to a bridge as it exits still counts.
 - A bridge is killed along with every process that it started. At the end it has one timeout to
   exit.
+- A desk whose leftover outlasted its timeout stays in doubt for the rest of the run, and so does
+  any other whose bridge ends while that leftover is there.
+- Children that the tool was started with are left alone, but an orphan that one of them leaves
+  during the run is taken for a leftover.
 - A line that began before a request counts whole toward that request's limit. One that begins and
   ends between an answer and the next request is dropped, however long it is.
 - An id has to be repeated as it was sent, so a line with `4.0` or `"4"` for 4 is dropped.

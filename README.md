@@ -29,7 +29,7 @@ every desk is sent the state that it had before, and the report says which desk 
 | 0 | All three desks confirmed the snapshot or the undo, or there's nothing left to recover. |
 | 1 | The recall failed or was canceled. Either no desk was changed, or all three confirmed their reverts. |
 | 2 | The command line, the snapshot or the journal is wrong or can't be read, `--recover` found no journal, or too few recalls are left to undo. No bridge was started. |
-| 3 | A desk didn't confirm its revert, so check that desk by hand, or run `--recover`. |
+| 3 | A desk didn't confirm its revert, or a leftover may yet change it, so check that desk by hand, or run `--recover`. |
 | 4 | Another run is using the journal, a killed run's bridge is still there, or the last run is unfinished. No bridge was started. |
 | Any other | The tool itself crashed or was killed. Run `--recover`, or without a journal check every desk by hand. |
 
@@ -72,6 +72,10 @@ and the exit code still tells of the desks.
 Each bridge runs under a watcher, a child of the tool that ends all of the bridge's processes when
 the bridge or the tool ends. If a watcher gets SIGKILL, as from killing all that `pidof` gives for
 the tool's path, those processes are left over, and one may yet apply its recall.
+
+**A run that's still alive** kills its own leftovers before it sends the reverts. If one is still
+there after a timeout, it sends every revert all the same, but exits 3 and names that desk. Only
+Linux passes leftovers to the tool, so elsewhere it does that whenever a bridge ends by SIGKILL.
 
 **`--recover`** waits up to one timeout for the leftovers of the journal's earlier runs. If any is
 still there, it sends nothing and exits 4 with `Another recall is running.` Try again, or find the
@@ -162,6 +166,8 @@ a signal into a cancel.
 - A timeout's fault tells of dropped lines just if one was dropped while the request waited.
 - After a bad answer or a timeout, the request doesn't end until the bridge has exited, unless the
   run is canceled.
+- No confirmation counts once its desk is marked as perhaps having a leftover. Ending a run's own
+  leftovers, and marking the desk if that fails, are only tested.
 
 No more than 64 MiB of a bridge's unfinished line is ever held, and a line that's within its limit
 is put together whole. Writing the id in the request, finding the line breaks, finding the id in a
@@ -224,6 +230,7 @@ written.
   signal it and stall it.
 - test/real_journal.py runs it with a journal on a real disk, kills it and takes its folder away.
   It also undoes test/song.journal, which was written before there was `--steps`.
-- test/real_kills.py kills the tool and its watchers while a recall waits behind a wrapper script.
+- test/real_kills.py kills the tool, its watchers or both while a recall waits behind a wrapper
+  script. A leftover that can't be killed is only simulated.
 
 No real desk has been tried, and a bridge's confirmation is taken on trust.

@@ -6,7 +6,7 @@ import tasks
 import ./desk { Desk, Fault, PerDesk, Settings }
 import ./exchange { Exchange }
 import ./interrupts { Interrupts }
-import ./leftovers { Marks }
+import ./leftovers { Marks, Orphans }
 import ./lines { LineBuffer }
 import ./protocol { Answer, Request }
 import ./recall { Desks }
@@ -25,6 +25,8 @@ pub type Bridges {
   commands: PerDesk<Command>,
   timeout: Duration,
   marks: Marks,
+  orphans: Orphans?,
+  in_doubt: Set<Desk> = Set(),  // Something of a bridge that ended may still be running.
   phase: Phase = :before_recall,
   running: Children<Desk>,
   output: Map<Desk, LineBuffer>,          // Of each desk's latest bridge.
@@ -46,7 +48,17 @@ pub fn Bridges.new(
   take marks: Marks,
 ) -> Bridges {
   running = Children<Desk>.new(max_queued_bytes: system.no_limit)
-  Bridges { commands, timeout, marks, running, output: Map(), exchanges: Map(), last_id: 0 }
+  orphans = leftovers.adopt()
+  Bridges {
+    commands,
+    timeout,
+    marks,
+    orphans,
+    running,
+    output: Map(),
+    exchanges: Map(),
+    last_id: 0,
+  }
 }
 
 pub Bridges is Desks {
@@ -83,7 +95,11 @@ pub Bridges is Desks {
   fn confirmation(edit self, desk: Desk) -> Desks.confirmation {
     claim if result is :confirmed { @exchanges.get(desk)?.progress is some(:done(:confirmed)) }
 
+    // A leftover could apply the recall after the revert, so then a confirmation doesn't count.
+    claim if result is :confirmed { not @in_doubt.has(desk) }
+
     match @answer(desk) else return :canceled {
+      :confirmed if @in_doubt.has(desk) => :failed(:left_running)
       :confirmed => :confirmed
       :failed(fault) => :failed(fault)
       :captured(_) => panic("the latest request was a recall or a revert")
@@ -113,10 +129,16 @@ pub fn Bridges.close(edit self) {
   }
 
   while not @running.is_empty() and not tasks.is_canceled() {
-    if @check_for_cancel() { return @kill() }
+    if @check_for_cancel() {
+      @kill()
+      break
+    }
+
     tasks.limit_waits(max_wait, () => @running.wait())
     while @running.next() is not none {}
   }
+
+  if @orphans is some(orphans) { _ = orphans.end(@timeout) }
 }
 
 fn Bridges.queue(edit self, desk: Desk, take request: Request) {
@@ -245,6 +267,10 @@ fn Bridges.receive(edit self, desk: Desk, bytes: [u8]) -> Duration {
 }
 
 fn Bridges.note_exit(edit self, desk: Desk, status: exec.ExitStatus) {
+  // A watcher that gets SIGKILL looks like a bridge that did, but leaves its processes running.
+  is_gone = if @orphans is some(orphans) { orphans.end(@timeout) } else { status is not :killed(9) }
+  if not is_gone { @in_doubt.add(desk) }
+
   edit exchange = @exchanges.get(desk) else panic("a bridge only starts for a request")
   exchange.note_exit(status)
 }

@@ -1,5 +1,6 @@
-import exec { FakeExec, FakeStreams, Script, ScriptStep, Scripts }
+import exec { FakeExec, FakeStreams, Orphan, Script, ScriptStep, Scripts }
 import sim
+import unix
 import ./desk { Fault }
 
 type NoInterrupts {}
@@ -337,4 +338,29 @@ test "a signal after the last state still cancels, and the prepared recall isn't
   })
 
   expect Exec.stdin_of(0) == Request.read.line(1)
+}
+
+test "a bridge's leftovers are ended before its request is, but not the tool's earlier children" {
+  Exec.register("foh", Script { steps: [asked], code: 7 })
+  Exec.orphans = [Orphan { pid: 900, is_running: true }]
+  with_bridges((edit bridges) => {
+    Exec.orphans.push(Orphan { pid: 901, is_running: true, ignores_signals: true })
+    expect bridges.ask(:foh, :recall(Settings {})) == :failed(:exited(7))
+    expect Exec.adopted() == :ok([900]) and bridges.in_doubt.is_empty()
+    Exec.orphans.push(Orphan { pid: 902, is_running: true })
+  })
+
+  expect Exec.adopted() == :ok([900])
+}
+
+test "where leftovers can't be adopted, only SIGKILL leaves a desk in doubt" {
+  Exec.adopt_orphans.answer_next(:failed(:unsupported))
+  Exec.register("foh", Script { steps: [asked, :stdout(state(1)), :read_to_end] })
+  with_bridges((edit bridges) => {
+    expect bridges.ask(:foh, :read) == :captured(Settings {})
+    signal = each(unix.SignalKind.kill, :term)
+    _ = Exec.signal(bridges.running.child(:foh) else panic("it's running"), signal, false)
+    expect bridges.ask(:foh, :recall(Settings {})) == :failed(:killed(signal.number))
+    expect bridges.in_doubt.has(:foh) == (signal is :kill)
+  })
 }

@@ -95,6 +95,7 @@ pub type Fault =
   | only_strays  // It timed out, and its bridge wrote lines that lacked the request's id.
   | exited(code: Int)
   | killed(signal: Int)
+  | left_running               // Something of its earlier bridge may still be at work.
   | unreported(setting: Text)  // Its state lacks something that the recall would set.
   | unreachable(cause: Text)   // Its bridge couldn't be run.
   | garbled(problem: Text)     // Its bridge wrote something that isn't an answer to the request.

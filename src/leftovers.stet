@@ -1,6 +1,7 @@
 // A bridge runs under a watcher, which ends all of its processes when it or the tool ends. If the
-// watcher is killed too, they're left over, and one of them may yet apply a recall. So a journal's
-// bridges get two marks that their processes inherit, and a recovery looks for both.
+// watcher is killed too, they're left over, and one of them may yet apply a recall. A run adopts
+// and ends its own. In case it dies as well, a journal's bridges get two marks that their processes
+// inherit, and a recovery looks for both.
 import crc
 import exec
 import io
@@ -13,6 +14,36 @@ const poll_time = 20ms
 
 // A shell script's own redirections stop at 9.
 const lock_descriptor = 10
+
+// The leftovers that pass to this process. `inherited` has the children that it was started with,
+// such as the tee in `2> >(tee log)`, which are none of its business.
+pub type Orphans { inherited: List<Int> }
+
+// Call this before any bridge starts. Returns none if the system can't pass orphans on.
+pub fn adopt() -> Orphans? {
+  :done = Exec.adopt_orphans() else return none
+  Orphans { inherited: try adopted() }
+}
+
+// Kills them all, and returns false if any may still be there after `timeout`.
+pub fn Orphans.end(self, timeout: Duration) -> Bool {
+  becomes_true(timeout, () => {
+    left = (adopted() else return false).filter(pid => not @inherited.has(pid))
+    for pid in left {
+      :ok(child) = Exec.take_adopted(pid) else continue
+      _ = take child  // Dropping a child kills and collects it.
+    }
+
+    left.is_empty()
+  })
+}
+
+// This includes those that have exited, since their own children may only just have passed to us.
+fn adopted() -> List<Int>? {
+  :ok(running) = Exec.adopted() else return none
+  :ok(exited) = Exec.unreaped() else return none
+  running + exited
+}
 
 // Either mark can be missing or get lost, so each stands in for the other:
 // - A share in a lock, which Python's subprocess, for one, doesn't pass on.
@@ -43,8 +74,12 @@ pub fn Marks.put_on(self, edit options: exec.Start) {
 
 // Returns false if a process still has one of this folder's marks after `timeout`.
 pub fn wait_for_marked(folder: io.Folder, timeout: Duration) -> Bool {
+  becomes_true(timeout, () => not is_lock_held(folder) and not is_size_limit_held(folder))
+}
+
+fn becomes_true(timeout: Duration, condition: fn() -> Bool) -> Bool {
   began = Clock.monotonic()
-  while is_lock_held(folder) or is_size_limit_held(folder) {
+  while not condition() {
     if Clock.monotonic() - began >= timeout or tasks.sleep(poll_time) is not :woke { return false }
   }
 

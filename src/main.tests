@@ -126,6 +126,31 @@ test "a mishap in the recall reverts every desk, for good" (desk: Desk, mishap: 
   })
 }
 
+test "if a bridge's leftovers may still be there, every revert is sent but its desk is named" (
+  desk: Desk,
+  has_journal: Bool,
+) with scenarios {
+  with_show(() => {
+    Stage.slow_down(desk, "recall", 2s)
+    Stage.plan_mishap(desk, "recall", :crash)
+    process = start_command(if has_journal { journaled } else { arguments })
+    wait(1s)
+    answer: Exec.adopted = each(:ok([4242]), :failed(:busy))
+    for _ in 0..400 { Exec.adopted.answer_next(answer) }
+    expect process.wait_for_exit(1m) == 3
+    expect process.stderr().lines() == [
+      "{desk.name}: recall failed: {reason_for(:crash)}",
+      "{desk.name}: revert failed: something of its earlier bridge may still be running",
+      "THE DESKS MAY DISAGREE. Check by hand: {desk.name}.",
+    ]
+
+    expect Desk.all.all(other => Stage.requests().has((other, "revert")))
+    if has_journal {
+      expect run_and_list(recovery) == (recovered, [(desk, "revert")])
+    }
+  })
+}
+
 test "a stale gain on another desk isn't heard after a revert" with scenarios {
   with_show(() => {
     Stage.show_stale_gain(:broadcast, "vocal", "45")

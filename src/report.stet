@@ -62,6 +62,7 @@ fn reason(fault: Fault) -> Text {
     :only_strays => "it timed out, and no line had the request's id"
     :exited(code) => "its bridge exited with code {code}"
     :killed(signal) => "its bridge was killed by signal {signal}"
+    :left_running => "something of its earlier bridge may still be running"
     :unreported(name) => "its state has no {json.quote(name)}, so that couldn't be reverted"
     :unreachable(cause) => "its bridge couldn't be run: {cause}"
     :garbled(problem) => "its bridge gave a bad answer: {problem}"

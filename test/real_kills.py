@@ -54,7 +54,7 @@ def bridge(desk):
                 log.write(f"{desk} {kind}\n")
             if (desk, kind) == ("monitor", "recall"):
                 os.symlink(str(os.getpid()), "busy")
-                wait_for("release")
+                wait_until(lambda: os.path.exists("release"))
             yield line
 
     signal.signal(signal.SIGPIPE, signal.SIG_DFL)  # A leftover ends quietly when it answers.
@@ -63,10 +63,10 @@ def bridge(desk):
     runpy.run_path(f"{DEMO}/bridge.py")
 
 
-def wait_for(path):
+def wait_until(condition):
     deadline = time.monotonic() + 60
-    while not os.path.lexists(path):
-        assert time.monotonic() < deadline, path
+    while not condition():
+        assert time.monotonic() < deadline
         time.sleep(0.01)
 
 
@@ -125,9 +125,8 @@ def a_recall_that_must_not_last(wrapper, *options):
             file.write(WRAPPERS[wrapper])
         os.chmod("wrapper", 0o755)
         tool = launch(f"{DEMO}/show.json", *options)
-        wait_for("busy")
+        wait_until(lambda: os.path.lexists("busy") and read("requests").count("recall") == 3)
         monitor = os.pidfd_open(int(os.readlink("busy")))
-        time.sleep(0.3)  # The other desks apply theirs.
         try:
             yield tool
         finally:
@@ -183,6 +182,16 @@ def test_whatever_dies_under_a_live_run_its_reverts_are_final():
                 assert f"monitor: {KILLED}" in read("err"), read("err")
 
 
+def test_a_child_that_the_tool_was_started_with_is_left_alone():
+    with open("crash", "w") as file:
+        file.write("#!/bin/sh\nexit 70\n")
+    os.chmod("crash", 0o755)
+    command = [os.environ["PROGRAM"], f"{DEMO}/show.json", *(f"--{d}=./crash" for d in DESKS)]
+    script = 'exec "$@" 2> >(cat)'
+    ran = subprocess.run(["bash", "-c", script, "bash", *command], capture_output=True, text=True)
+    assert ran.returncode == 1 and ran.stdout.endswith("No desk was changed.\n"), ran
+
+
 def test_a_leftover_that_has_exited_holds_up_no_recovery():
     """From here on this script adopts the leftovers, and never collects them."""
     set_child_subreaper = 36
@@ -197,4 +206,5 @@ else:
     test_whatever_dies_with_the_tool_a_recovery_is_refused_or_final()
     test_a_recall_doesnt_land_after_a_live_runs_reverts()
     test_whatever_dies_under_a_live_run_its_reverts_are_final()
+    test_a_child_that_the_tool_was_started_with_is_left_alone()
     test_a_leftover_that_has_exited_holds_up_no_recovery()
