@@ -211,6 +211,11 @@ def test_signals_stop_neither_the_tool_nor_a_bridge():
     expect({"signals": signals, "recall": "crash"}, 1, "", crash + REVERTED)
 
 
+def test_job_control_doesnt_suspend_a_recall():
+    for number in [signal.SIGTTIN, signal.SIGTTOU]:
+        expect({"signals": [number], "recall": REJECTED}, 1, "", REFUSAL + REVERTED)
+
+
 def test_a_cancel_kills_the_bridges_at_once():
     for number in [signal.SIGINT, signal.SIGTERM]:
         expect({"cancels": number}, 1, "", f"The recall was canceled.\n{UNCHANGED}", timeout="120s")
@@ -232,5 +237,6 @@ else:
     test_a_helper_is_gone_before_any_revert()
     test_a_helper_is_gone_at_the_end()
     test_signals_stop_neither_the_tool_nor_a_bridge()
+    test_job_control_doesnt_suspend_a_recall()
     test_a_cancel_kills_the_bridges_at_once()
     test_a_bridge_isnt_blamed_for_the_tools_own_delay()
