@@ -202,9 +202,8 @@ def test_a_helper_is_gone_at_the_end():
 
 
 def test_signals_stop_neither_the_tool_nor_a_bridge():
-    uncatchable = "KILL STOP TTIN TTOU ABRT TRAP ILL BUS FPE SEGV SYS STKFLT".split()
-    signals = sorted(signal.valid_signals() - {signal.Signals[f"SIG{n}"] for n in uncatchable})
-    signals.sort(key=lambda number: number == signal.SIGTSTP)  # Last, or SIGCONT would undo it.
+    signals = sorted(signal.valid_signals() - {signal.SIGKILL, signal.SIGSTOP})
+    signals.sort(key=lambda number: number != signal.SIGCONT)  # First, or it would undo a stop.
     expect({"signals": signals}, 0, CONFIRMED, "")
     expect({"signals": signals, "recall": REJECTED}, 1, "", REFUSAL + REVERTED)
     crash = "foh: recall failed: its bridge exited with code 70\n"
