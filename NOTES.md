@@ -54,6 +54,8 @@ None.
 - An id has to be repeated as it was sent, so a line with `4.0` or `"4"` for 4 is dropped.
 - A line ends only at its line break. If a bridge leaves one unfinished, its next answer is part of
   that line, and so is dropped.
+- The restart keeps the tool's process id, and names it by its whole path. It drops Stet's own
+  STET_ variables, so to use one, set RECALL_NO_RESTART too.
 - After a failed capture or save is reported, the bridges get their usual time to exit. A cancel
   ends that wait, and adds its two lines to the report.
 - Success is reported on standard output, and a failure on standard error. If standard output can't

@@ -40,6 +40,17 @@ and the report names any desk that had already failed and ends with `The recall 
 `No desk was changed.` From then on both are ignored. Ctrl-Z and every other signal that can be
 caught are ignored from the moment that the snapshot is accepted.
 
+To ignore SIGTTIN, SIGTTOU, SIGABRT, SIGTRAP, SIGILL, SIGBUS, SIGFPE, SIGSEGV, SIGSYS and SIGSTKFLT,
+the tool restarts itself through `/usr/bin/env --block-signal`, from GNU coreutils 8.31 or later. If
+that lacks the option, the tool's path has `=` in it or RECALL_NO_RESTART is set, it can't ignore
+those ten. Then:
+
+- SIGTTIN or SIGTTOU suspends it, as SIGSTOP always does, and the desks stay as they are, perhaps
+  half recalled. Resume it with `fg` or `kill -CONT`, and it finishes. Keep it in the foreground to
+  avoid that.
+- The other eight end it with no revert, as SIGKILL always does. Run `--recover`, or without a
+  journal check every desk by hand.
+
 Without a journal, run one recall at a time, since two at once can both succeed and leave the desks
 on different snapshots. The captured states are then only in memory, so nothing is reverted if the
 tool itself crashes, gets SIGKILL or loses power.
@@ -205,16 +216,17 @@ the journal enters the end of a run as it was told, and that the history and its
 saved and read back unchanged. So are noticing damage, that the lock keeps other runs out, refusing
 more steps than are left, and what a kill or a power cut leaves.
 
-**The exit code.** The command makes at most one recall, undo or recovery, and nothing else starts a
-bridge. A recall is of a snapshot that was accepted, and an undo has the steps that were asked for.
-After either, the code that's chosen is 0 just if it was confirmed, 3 just if a revert wasn't, and
-otherwise 1. After a recovery it's 0 if every revert was confirmed, and otherwise 3.
+**The exit code.** The command makes at most one recall, undo or recovery, and nothing else but its
+restart starts a program. A recall is of a snapshot that was accepted, and an undo has the steps
+that were asked for. After either, the code that's chosen is 0 just if it was confirmed, 3 just if a
+revert wasn't, and otherwise 1. After a recovery it's 0 if every revert was confirmed, and otherwise
+3.
 
 The proofs stop there. They don't say that a run finishes, or that it can't crash or run out of
 memory. That a good snapshot, `--undo` or `--recover` starts its job, and that a bridge's good
 answer is noticed, are only tested. One rule is checked at run time: the limits in package.stet
 refuse any file but the snapshot, the journal's folder and /proc, and any program but the three
-bridges.
+bridges and /usr/bin/env. That env only runs the tool itself is only tested.
 
 ## What's only tested
 

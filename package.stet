@@ -4,6 +4,8 @@ stet 55 sha384:26ddffcae810c9e652173bd82c143449b901fbec22662ef3d37be99e9c436ea6b
 limits src/main.stet
   may read $1, /proc
   may edit $--journal
-  may run $--foh foh *, $--monitor monitor *, $--broadcast broadcast *
-  only src/bridges, src/leftovers may use programs
+  may run $--foh foh *, $--monitor monitor *, $--broadcast broadcast *, /usr/bin/env *
+  only src/bridges, src/leftovers, src/restart may use programs
+  only src/restart may use exec.any_program
+  only src/restart may use exec.replace
   only src/recall may use src/recall.Desks

@@ -15,6 +15,7 @@ import ./journal { Journal, NoJournal, Unusable }
 import ./leftovers { Marks }
 import ./recall { Desks, Purpose, Recorder, Steps }
 import ./report
+import ./restart
 import ./snapshot { Snapshot }
 
 // Recalls a snapshot on all three desks, and reverts them all if any of them fails.
@@ -76,7 +77,7 @@ fn main() -> u8 {
     }
   }
 
-  claim never uses exec.start except [recall.run, recall.recover]
+  claim never uses exec.start except [recall.run, recall.recover, restart.with_signals_blocked]
 
   // The exit code is the one for how the recall ended.
   claim every recall.run(_) returned outcome { result == report.exit_code(outcome) }
@@ -87,6 +88,7 @@ fn main() -> u8 {
     or cli.read<Options> failed
 
   options = cli.read<Options>("recall") catch e { return cli.report(e) }
+  restart.with_signals_blocked()
   job = read_job(options) catch e {
     return match e {
       io.Error(cause) => io.report(2, "recall: {cause}")

@@ -24,6 +24,7 @@ fn with_show(story: fn()) {
   scenarios.run(
     main,
     autostart: false,
+    settings: ["RECALL_NO_RESTART=1"],  // A simulated process can't restart.
     files: [("show.json", show)],
     other_programs: _ => stage.bridge(),
     story,

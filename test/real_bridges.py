@@ -73,6 +73,8 @@ def recall(request, plan):
     match plan.get("recall", RECALLED):
         case "crash":
             sys.exit(70)
+        case "segfault":
+            os.kill(os.getpid(), signal.SIGSEGV)
         case "hang":
             time.sleep(60)
         case line:
@@ -215,6 +217,11 @@ def test_job_control_doesnt_suspend_a_recall():
         expect({"signals": [number], "recall": REJECTED}, 1, "", REFUSAL + REVERTED)
 
 
+def test_a_bridge_can_still_die_of_a_signal_that_the_tool_blocks():
+    report = f"foh: recall failed: its bridge was killed by signal 11\n{REVERTED}"
+    expect({"recall": "segfault"}, 1, "", report)
+
+
 def test_a_cancel_kills_the_bridges_at_once():
     for number in [signal.SIGINT, signal.SIGTERM]:
         expect({"cancels": number}, 1, "", f"The recall was canceled.\n{UNCHANGED}", timeout="120s")
@@ -237,5 +244,6 @@ else:
     test_a_helper_is_gone_at_the_end()
     test_signals_stop_neither_the_tool_nor_a_bridge()
     test_job_control_doesnt_suspend_a_recall()
+    test_a_bridge_can_still_die_of_a_signal_that_the_tool_blocks()
     test_a_cancel_kills_the_bridges_at_once()
     test_a_bridge_isnt_blamed_for_the_tools_own_delay()

@@ -30,6 +30,13 @@ expect_text out 'All three desks confirmed the snapshot.'
 expect_text stage.json '"vocal": 31.5'
 expect_text stage.json '"kick": 12'
 
+# The restart loses no input, and is left out where env can't run the tool.
+expect_exit 0 recall /dev/stdin < "$demo/show.json"
+cat "$demo/show.json" | expect_exit 0 recall /dev/fd/5 5<&0 < /dev/null
+cp "$PROGRAM" a=b
+(PROGRAM=./a=b; expect_exit 0 recall "$demo/show.json")
+expect_text out 'All three desks confirmed the snapshot.'
+
 # The exit code is about the desks, whatever becomes of the report.
 full_output() { "$@" > /dev/full; }
 closed_output() { "$@" >&-; }
