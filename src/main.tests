@@ -610,6 +610,25 @@ test "if the journal can't be brought up to date, the exit code still tells of t
   })
 }
 
+const advice = "If the next run asks for --recover, that takes this scene back. To keep it, delete the journal's folder."
+
+test "a confirmed recall that can't be noted warns that a recovery takes it back" with scenarios {
+  with_show(() => {
+    Stage.slow_down(:monitor, "recall", 1s)
+    process = start_command(journaled)
+    wait(500ms)
+    set_disk_fault(:full)
+    expect process.wait_for_exit(1m) == 0
+    expect process.stderr().lines() is [failure, second]
+      and second == advice
+      and failure.starts_with("recall: the journal couldn't be brought up to date: ")
+
+    set_disk_fault(:ok)
+    expect run_next(journaled) == unfinished and run_next(recovery) == recovered
+    expect Stage.heard() == soundcheck_mix()
+  })
+}
+
 test "a damaged journal starts no bridge, and isn't overwritten" with scenarios {
   with_show(() => {
     kill_halfway(journaled)
