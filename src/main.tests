@@ -605,6 +605,7 @@ test "if the journal can't be brought up to date, the exit code still tells of t
     set_disk_fault(:full)
     expect process.wait_for_exit(1m) == exit_code
     expect process.stderr().starts_with("recall: the journal couldn't be brought up to date: ")
+    expect process.stderr().contains(advice) == (exit_code == 0)
     set_disk_fault(:ok)
     expect run_next(journaled) == unfinished
   })
@@ -813,6 +814,7 @@ test "a recovery that can't be noted says so, and can be run again" with scenari
     ran = run_next(recovery)
     expect ran.exit_code == 0 and ran.stdout == recovered.stdout
     expect ran.stderr.starts_with("recall: the journal couldn't be brought up to date: ")
+    expect ran.stderr.lines().size == 1
     set_disk_fault(:ok)
     expect run_next(recovery) == recovered
   })
@@ -918,6 +920,7 @@ test "however a run dies, a recovery leaves it whole or taken back, and undo kno
     before = Stage.heard()
     if each(false, true) { Stage.plan_mishap(:monitor, "recall", :reject) }
     ran = simulate(() => run_next(if is_undo { undo } else { journaled }))
+    was_confirmed = Stage.heard() != before and ran.exit_code is not (1 | 2 | 3)
     Stage.drop_plan()
     if each(false, true) { scenarios.power_loss() }
     if read_file_bytes(journal_file) is none {
@@ -929,8 +932,9 @@ test "however a run dies, a recovery leaves it whole or taken back, and undo kno
 
     wait(2h)
 
-    // Only a run that couldn't note its success may be taken back after it.
-    was_warned = ran.stderr != "" or Stderr.write returned :failed(_)
+    // Only a run that said so may be taken back after its success, and no other run says so.
+    if ran.stderr.contains(advice) { expect was_confirmed }
+    was_warned = ran.stderr.contains(advice) or Stderr.write returned :failed(_)
     if ran.exit_code == 0 and not was_warned { expect Stage.heard() != before }
     if ran.exit_code is 1 | 2 | 3 { expect Stage.heard() == before }
     if Stage.heard() == show_mix() { expect run_next(undo) == undone }
