@@ -65,7 +65,8 @@ recall is sent. The run is then *unfinished* until every desk has confirmed its 
 desk its revert, or it's canceled. So a kill or exit 3 leaves it unfinished, and recalls and undos
 are refused until it's recovered. To go on without that, or after `the journal is damaged`, delete
 the folder. If the journal can't be brought up to date at the end of a run, standard error says so,
-and the exit code still tells of the desks.
+and the exit code still tells of the desks. After a confirmed recall or undo it adds `If the next
+run asks for --recover, that takes this scene back. To keep it, delete the journal's folder.`
 
 - **`--recover`** sends each desk its saved revert, less any gain that it doesn't own. It reads no
   state and ignores signals. After an exit 3, it only goes to the desks that were named to check.

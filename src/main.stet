@@ -244,13 +244,15 @@ fn recall_and_report(purpose: Purpose, show: Snapshot, options: Options, take ma
 
   // First, so that the report is the last thing written.
   if outcome is :canceled(_) { desks.kill() }
-  match Recorder.finish(purpose, show, outcome) {
+  noted = Recorder.finish(purpose, show, outcome)
+  match noted {
     :saved => {}
     :failed(cause) => print_journal_failure(cause)
     :timed_out | :canceled | :malformed => print_journal_failure("it timed out")
   }
 
   if outcome is :recalled {
+    if noted is not :saved { io.print_error(report.recovery_warning) }
     print_success(report.text(outcome, purpose))
   } else {
     io.print_error(report.text(outcome, purpose))

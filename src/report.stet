@@ -5,6 +5,9 @@ import ./recall { Faults, Outcome, Purpose, failed_desks, is_clear }
 
 pub const canceled = "The recall was canceled.\nNo desk was changed."
 
+pub const recovery_warning = "If the next run asks for --recover, that takes this scene back. "
+  + "To keep it, delete the journal's folder."
+
 pub fn exit_code(outcome: Outcome) -> u8 {
   claim (result == 0) == (outcome is :recalled)
   claim (result == 3)

@@ -316,6 +316,19 @@ def test_no_recall_is_sent_unless_the_next_run_would_find_the_reverts():
         expect_sent("recall", [None] * 3)
 
 
+def test_a_confirmed_scene_that_cant_be_noted_comes_with_a_warning():
+    warning = "If the next run asks for --recover, that takes this scene back. "
+    warning += "To keep it, delete the journal's folder."
+    write_verse()
+    for job, confirmation in [("show.json", CONFIRMED), ("--undo", UNDONE)]:
+        expect(start("show.json", SOUNDCHECK), 0, CONFIRMED)
+        ran = result(start(job, SOUNDCHECK, monitor={"recall": "mv gig/journal gig/away"}))
+        failure, *rest = ran[2].splitlines()
+        assert failure.startswith("recall: the journal couldn't be brought up to date: "), ran
+        assert (ran[0], ran[1], rest) == (0, confirmation, [warning]), ran
+        shutil.rmtree("gig")
+
+
 def test_a_file_size_limit_is_a_failed_save():
     def limit():
         resource.setrlimit(resource.RLIMIT_FSIZE, (4096, 4096))
@@ -365,6 +378,7 @@ else:
         test_sigterm_to_the_tool_alone_cancels,
         test_a_recovery_without_a_journal_makes_nothing,
         test_no_recall_is_sent_unless_the_next_run_would_find_the_reverts,
+        test_a_confirmed_scene_that_cant_be_noted_comes_with_a_warning,
         test_a_file_size_limit_is_a_failed_save,
         test_large_states_and_odd_values_come_back_as_they_were_written,
         test_ten_large_recalls_are_taken_back_at_once,
