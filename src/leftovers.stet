@@ -112,8 +112,8 @@ fn is_size_limit_held(folder: io.Folder) -> Bool {
 
 // A process that has exited is still listed, as a zombie, until its parent collects it.
 fn is_running_with(pid: Int, size_limit: Int) -> Bool {
-  (io.read("/proc/{pid}/limits").contains(" {size_limit} ")
-      and not io.read("/proc/{pid}/status").contains("State:\tZ")) catch _ {
-    false
-  }
+  limits = io.read("/proc/{pid}/limits") catch _ { return false }
+  if not limits.contains(" {size_limit} ") { return false }
+  status = io.read("/proc/{pid}/status") catch _ { return false }
+  not status.contains("State:\tZ")
 }
