@@ -97,10 +97,13 @@ bridge with `ps` and kill it first. It knows a leftover by either of two marks t
 - A limit on file size (`ulimit -f`) of over 2 EiB, which is looked for in /proc. It isn't set if
   the tool has a limit of its own.
 
-**The limit.** `--recover` can't notice a process that has neither mark. That's one that has both
-closed the descriptor and had its file size limit changed, or one whose bridge was started by a
-build from before the marks. Nor can the tool notice work that a bridge has handed to something that
-it didn't start, such as a service or another machine. A recall can still land late from there.
+**The limit.** A recall can still land late from these, which the tool can't notice:
+
+- A killed run's leftover that has neither mark: it lacks the descriptor, and has another file size
+  limit too. Where there's no /proc, lacking the descriptor is enough. Builds from before the marks
+  set neither.
+- A killed run's leftover, if that run had no journal or its folder has been deleted.
+- Anything that a bridge hands its work to but didn't start, such as a service or another machine.
 
 ## A snapshot
 
@@ -194,7 +197,7 @@ hold of a run that uses a journal:
   recorded once a durable save has succeeded.
 - The journal is told how a recall or an undo ended before its report is printed. It's told how a
   recovery ended too.
-- `--recover` only chooses exit code 0 if it has read and decoded a journal.
+- A recovery only chooses exit code 0 if it has decoded a journal.
 - A recovery only starts once a look for leftovers has found none. If some are still found, it exits
   4 and the journal isn't told of a recovery. Marking and finding them is only tested.
 - A recovery reads no state and sends no recall. It reverts just the unfinished run's desks, each
