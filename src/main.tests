@@ -593,7 +593,7 @@ test "a save that fails at any step doesn't leave a run that sent nothing unfini
   })
 }
 
-test "if the journal can't be brought up to date, the exit code still tells of the desks"
+test "if the last save fails, the exit code tells of the desks, and a success comes with a warning"
     with scenarios {
   with_show(() => {
     exit_code = each(0, 1, 3)
@@ -605,30 +605,19 @@ test "if the journal can't be brought up to date, the exit code still tells of t
     set_disk_fault(:full)
     expect process.wait_for_exit(1m) == exit_code
     expect process.stderr().starts_with("recall: the journal couldn't be brought up to date: ")
-    expect process.stderr().contains(advice) == (exit_code == 0)
-    set_disk_fault(:ok)
-    expect run_next(journaled) == unfinished
-  })
-}
-
-const advice = "If the next run asks for --recover, that takes this scene back. To keep it, delete the journal's folder."
-
-test "a confirmed recall that can't be noted warns that a recovery takes it back" with scenarios {
-  with_show(() => {
-    Stage.slow_down(:monitor, "recall", 1s)
-    process = start_command(journaled)
-    wait(500ms)
-    set_disk_fault(:full)
-    expect process.wait_for_exit(1m) == 0
-    expect process.stderr().lines() is [failure, second]
-      and second == advice
-      and failure.starts_with("recall: the journal couldn't be brought up to date: ")
+    if exit_code == 0 {
+      expect process.stderr().lines() is [_, second] and second == advice
+    } else {
+      expect not process.stderr().contains(advice)
+    }
 
     set_disk_fault(:ok)
     expect run_next(journaled) == unfinished and run_next(recovery) == recovered
     expect Stage.heard() == soundcheck_mix()
   })
 }
+
+const advice = "If the next run asks for --recover, that takes this scene back. To keep it, delete the journal's folder."
 
 test "a damaged journal starts no bridge, and isn't overwritten" with scenarios {
   with_show(() => {
@@ -864,10 +853,7 @@ test "an undo takes back just what the recall set, at its owner's reading" with 
 
 test "each undo goes one recall further back, for the latest ten" with scenarios {
   with_show(() => {
-    for fader in 1..=12 {
-      write_file("show.json", show.replace("-3", "{fader}"))
-      expect run_next(journaled).exit_code == 0
-    }
+    recall_cues(12)
 
     // This one isn't confirmed, so it doesn't push out the oldest.
     kill_halfway(journaled)
@@ -881,33 +867,46 @@ test "each undo goes one recall further back, for the latest ten" with scenarios
   })
 }
 
-test "an undo that isn't confirmed is put back, and can be tried again" with scenarios {
+test "an undo that isn't confirmed is put back, and can be tried again, singly or together"
+    with scenarios {
+  (steps, command): (Int, Text) = each((1, undo), (3, "{undo} --steps 3"))
   with_show(() => {
-    expect run_next(journaled).exit_code == 0
-    match each("rejected", "killed", "canceled") {
+    recall_cues(steps)
+    before = Stage.heard()
+    expect before.get("foh fader") == "{steps}"
+    match each("rejected", "not reverted", "killed", "canceled") {
       "rejected" => {
         Stage.plan_mishap(:foh, "recall", :reject)
-        expect run_next(undo) == CommandResult {
+        expect run_next(command) == CommandResult {
           exit_code: 1,
           stderr: "foh: recall failed: {reason_for(:reject)}\nAll three desks were reverted.\n",
         }
       }
+      "not reverted" => {
+        Stage.plan_mishap(:foh, "recall", :reject)
+        fail_revert(:monitor)
+        expect run_next(command).exit_code == 3 and run_next(recovery) == recovered
+      }
       "killed" => {
-        kill_halfway(undo)
-        expect run_next(undo) == unfinished and run_next(recovery) == recovered
+        kill_halfway(command)
+        expect run_next(command) == unfinished and run_next(recovery) == recovered
       }
       else => {
         Stage.forget_ids()
         Stage.plan_mishap(:foh, "read", :hang)
-        process = start_command(undo)
+        process = start_command(command)
         wait(1s)
         process.signal(:int)
         expect process.wait_for_exit(1m) == 1 and process.stderr() == canceled
       }
     }
 
-    expect Stage.heard() == show_mix()
-    expect run_next(undo) == undone and Stage.heard() == soundcheck_mix()
+    expect Stage.heard() == before
+    for retry in each<List<Text>>([command], List.filled(steps, undo)) {
+      expect run_next(retry) == undone
+    }
+
+    expect Stage.heard() == soundcheck_mix() and run_next(undo) == nothing_to_undo
   })
 }
 
@@ -1132,45 +1131,6 @@ test "several steps match single undos however a preamp changes owners" with sce
   owners: [Desk?; 3] = [each(none, :foh), each(none, :foh, :monitor), each(none, :foh, :broadcast)]
   cues = owners.map(owner => Cue { owners: [owner, :monitor], sets: [owner is none; 4] })
   check_against_single_undos([(cues[0], cues[0], none), (cues[1], cues[2], 3)])
-}
-
-test "several steps that aren't confirmed can all still be undone, singly or together"
-    with scenarios {
-  with_show(() => {
-    recall_cues(3)
-    before = Stage.heard()
-    jump = "{undo} --steps 3"
-    match each("rejected", "not reverted", "killed", "canceled") {
-      "rejected" => {
-        Stage.plan_mishap(:foh, "recall", :reject)
-        expect run_next(jump).exit_code == 1
-      }
-      "not reverted" => {
-        Stage.plan_mishap(:foh, "recall", :reject)
-        fail_revert(:monitor)
-        expect run_next(jump).exit_code == 3 and run_next(recovery) == recovered
-      }
-      "killed" => {
-        kill_halfway(jump)
-        expect run_next(jump) == unfinished and run_next(recovery) == recovered
-      }
-      else => {
-        Stage.forget_ids()
-        Stage.plan_mishap(:foh, "read", :hang)
-        process = start_command(jump)
-        wait(1s)
-        process.signal(:int)
-        expect process.wait_for_exit(1m) == 1 and process.stderr() == canceled
-      }
-    }
-
-    expect Stage.heard() == before
-    for command in each<List<Text>>([jump], [undo, undo, undo]) {
-      expect run_next(command) == undone
-    }
-
-    expect Stage.heard() == soundcheck_mix() and run_next(undo) == nothing_to_undo
-  })
 }
 
 test "a gain that changed owners is put back through the desk that the steps sent it to"
