@@ -14,17 +14,12 @@ import sys
 import threading
 import time
 
-DESKS = ["foh", "monitor", "broadcast"]
-CONFIRMED = "All three desks confirmed the snapshot.\n"
-REVERTED = "All three desks were reverted.\n"
-UNCHANGED = "No desk was changed.\n"
-REFUSAL = 'foh: recall failed: the desk rejected it: "locked"\n'
+from harness import CANCELED, CONFIRMED, LOCKED, REVERTED, UNCHANGED, expect, launch, main
+
+REFUSAL = f"foh: recall {LOCKED}"
 NO_ID = "it timed out, and no line had the request's id\n"
 RECALLED = '{"type":"recalled"}'
 REJECTED = '{"type":"rejected","reason":"locked"}'
-
-# In the build that the tests get, Stet's runtime logs this when it kills a helper.
-NOTICE = "Exec: a child started with group: :tree exited, and the processes that it left running"
 
 
 def controls(count):
@@ -140,51 +135,42 @@ def flood(ending):
         sys.stdout.buffer.write(data)
 
 
-def expect(plan, exit_code, stdout, stderr, timeout="60s"):
+def start(plan, **options):
     foh = {"controls": controls(plan.get("controls", 0))}
     with open("show.json", "w") as file:
         json.dump({"owners": {}, "desks": {"foh": foh, "monitor": {}, "broadcast": {}}}, file)
-    options = [f"--{desk}={os.path.abspath(__file__)}" for desk in DESKS]
-    command = [os.environ["PROGRAM"], "show.json", f"--timeout={timeout}", *options]
-    ran = subprocess.run(
-        ["sh", "-c", 'TOOL=$$ exec "$@"', "sh", *command],
-        env={**os.environ, "FOH": json.dumps(plan)},
-        capture_output=True,
-        text=True,
-        process_group=0,  # As a shell's job is. Ctrl-Z can't suspend a session's leader.
-        timeout=90,
-    )
-    report = "".join(line for line in ran.stderr.splitlines(True) if not line.startswith(NOTICE))
-    assert (ran.returncode, ran.stdout, report) == (exit_code, stdout, stderr), (plan, ran)
+    with_plan = ["env", f"FOH={json.dumps(plan)}", "sh", "-c", 'TOOL=$$ exec "$@"', "sh"]
+    # It has its own group, as a shell's job does. Ctrl-Z can't suspend a session's leader.
+    return launch("show.json", through=with_plan, process_group=0, **options)
 
 
 def test_stray_lines_are_dropped():
     for waits_for_recall in [False, True]:
         plan = {"controls": 100_000, "waits_for_recall": waits_for_recall}
-        expect({**plan, "stray": "ready"}, 0, CONFIRMED, "")
-        expect({**plan, "stray": RECALLED, "recall": REJECTED}, 1, "", REFUSAL + REVERTED)
+        expect(start({**plan, "stray": "ready"}), 0, CONFIRMED)
+        expect(start({**plan, "stray": RECALLED, "recall": REJECTED}), 1, "", REFUSAL + REVERTED)
 
 
 def test_a_stray_line_is_no_answer_even_after_the_request():
     plan = {"waits_for_recall": False, "delay": 0.02}
-    expect({**plan, "stray": RECALLED, "recall": REJECTED}, 1, "", REFUSAL + REVERTED)
-    expect({**plan, "stray": "ready"}, 0, CONFIRMED, "")
-    expect({"chatter": "meter"}, 0, CONFIRMED, "")
+    expect(start({**plan, "stray": RECALLED, "recall": REJECTED}), 1, "", REFUSAL + REVERTED)
+    expect(start({**plan, "stray": "ready"}), 0, CONFIRMED)
+    expect(start({"chatter": "meter"}), 0, CONFIRMED)
     report = f"foh: recall failed: {NO_ID}{REVERTED}"
-    expect({"chatter": RECALLED, "recall": "hang"}, 1, "", report, timeout="3s")
+    expect(start({"chatter": RECALLED, "recall": "hang"}, timeout="3s"), 1, "", report)
 
 
 def test_huge_stray_lines_dont_put_off_a_timeout():
     began = time.monotonic()
-    expect({"floods": "\n"}, 1, "", f"foh: capture failed: {NO_ID}{UNCHANGED}", timeout="5s")
+    expect(start({"floods": "\n"}, timeout="5s"), 1, "", f"foh: capture failed: {NO_ID}{UNCHANGED}")
     assert time.monotonic() - began < 10
 
 
 def test_a_state_over_64_mib_is_a_bad_answer():
     report = f"foh: capture failed: its bridge gave a bad answer: the line is too long\n{UNCHANGED}"
-    expect({"floods": ""}, 1, "", report, timeout="5s")
-    expect({"state_size": (64 << 20) + 1}, 1, "", report)
-    expect({"state_size": 64 << 20}, 0, CONFIRMED, "")
+    expect(start({"floods": ""}, timeout="5s"), 1, "", report)
+    expect(start({"state_size": (64 << 20) + 1}), 1, "", report)
+    expect(start({"state_size": 64 << 20}), 0, CONFIRMED)
 
 
 def test_a_helper_is_gone_before_any_revert():
@@ -195,55 +181,42 @@ def test_a_helper_is_gone_before_any_revert():
         ('{"type":"reverted"}', "its bridge gave a bad answer: it's the answer to another request"),
     ]:
         report = f"foh: recall failed: {reason}\n{REVERTED}"
-        expect({"starts_helper": True, "recall": mishap}, 1, "", report, timeout="5s")
+        expect(start({"starts_helper": True, "recall": mishap}, timeout="5s"), 1, "", report)
 
 
 def test_a_helper_is_gone_at_the_end():
-    expect({"starts_helper": True}, 0, CONFIRMED, "")
+    expect(start({"starts_helper": True}), 0, CONFIRMED)
     assert not is_helper_alive()
 
 
 def test_signals_stop_neither_the_tool_nor_a_bridge():
     signals = sorted(signal.valid_signals() - {signal.SIGKILL, signal.SIGSTOP})
     signals.sort(key=lambda number: number != signal.SIGCONT)  # First, or it would undo a stop.
-    expect({"signals": signals}, 0, CONFIRMED, "")
-    expect({"signals": signals, "recall": REJECTED}, 1, "", REFUSAL + REVERTED)
+    expect(start({"signals": signals}), 0, CONFIRMED)
+    expect(start({"signals": signals, "recall": REJECTED}), 1, "", REFUSAL + REVERTED)
     crash = "foh: recall failed: its bridge exited with code 70\n"
-    expect({"signals": signals, "recall": "crash"}, 1, "", crash + REVERTED)
+    expect(start({"signals": signals, "recall": "crash"}), 1, "", crash + REVERTED)
 
 
 def test_job_control_doesnt_suspend_a_recall():
     for number in [signal.SIGTTIN, signal.SIGTTOU]:
-        expect({"signals": [number], "recall": REJECTED}, 1, "", REFUSAL + REVERTED)
+        expect(start({"signals": [number], "recall": REJECTED}), 1, "", REFUSAL + REVERTED)
 
 
 def test_a_bridge_can_still_die_of_a_signal_that_the_tool_blocks():
     report = f"foh: recall failed: its bridge was killed by signal 11\n{REVERTED}"
-    expect({"recall": "segfault"}, 1, "", report)
+    expect(start({"recall": "segfault"}), 1, "", report)
 
 
 def test_a_cancel_kills_the_bridges_at_once():
     for number in [signal.SIGINT, signal.SIGTERM]:
-        expect({"cancels": number}, 1, "", f"The recall was canceled.\n{UNCHANGED}", timeout="120s")
+        expect(start({"cancels": number}, timeout="120s"), 1, "", CANCELED)
         assert not is_helper_alive()
 
 
 def test_a_bridge_isnt_blamed_for_the_tools_own_delay():
     for count in [0, 100_000]:  # The second state is more than a pipe holds.
-        expect({"stalls_tool": 4, "controls": count}, 0, CONFIRMED, "", timeout="3s")
+        expect(start({"stalls_tool": 4, "controls": count}, timeout="3s"), 0, CONFIRMED)
 
 
-if len(sys.argv) > 1:
-    bridge(sys.argv[1])
-else:
-    test_stray_lines_are_dropped()
-    test_a_stray_line_is_no_answer_even_after_the_request()
-    test_huge_stray_lines_dont_put_off_a_timeout()
-    test_a_state_over_64_mib_is_a_bad_answer()
-    test_a_helper_is_gone_before_any_revert()
-    test_a_helper_is_gone_at_the_end()
-    test_signals_stop_neither_the_tool_nor_a_bridge()
-    test_job_control_doesnt_suspend_a_recall()
-    test_a_bridge_can_still_die_of_a_signal_that_the_tool_blocks()
-    test_a_cancel_kills_the_bridges_at_once()
-    test_a_bridge_isnt_blamed_for_the_tools_own_delay()
+main(globals())

@@ -13,16 +13,12 @@ import subprocess
 import sys
 import time
 
-DESKS = ["foh", "monitor", "broadcast"]
-CONFIRMED = "All three desks confirmed the snapshot.\n"
-UNDONE = "All three desks confirmed the undo.\n"
-REVERTED = "All three desks were reverted.\n"
-UNFINISHED = "The last recall is unfinished. Run with --recover.\n"
-NO_JOURNAL = "There is no journal in that folder.\n"
-LOCKED = 'failed: the desk rejected it: "locked"\n'
+from harness import (
+    CANCELED, CONFIRMED, DESKS, LOCKED, NO_JOURNAL, REVERTED, RUNNING, UNDONE, UNFINISHED, expect,
+    launch, main, result, wait_until,
+)
 
-# In the build that the tests get, Stet's runtime logs this when it kills a helper.
-NOTICE = "Exec: a child started with group: :tree exited, and the processes that it left running"
+JOURNAL = "--journal=gig/journal"
 
 
 def bridge(desk):
@@ -68,29 +64,7 @@ def start(job, states=(None,) * 3, preexec_fn=None, **mishaps):
     for desk in DESKS:
         if os.path.exists(f"{desk}.log"):
             os.remove(f"{desk}.log")
-    return launch(job, preexec_fn)
-
-
-def launch(job, preexec_fn=None):
-    bridges = [f"--{desk}={os.path.abspath(__file__)}" for desk in DESKS]
-    return subprocess.Popen(
-        [os.environ["PROGRAM"], *job.split(), "--journal=gig/journal", "--timeout=60s", *bridges],
-        stdout=subprocess.PIPE,
-        stderr=subprocess.PIPE,
-        text=True,
-        preexec_fn=preexec_fn,
-    )
-
-
-def result(tool):
-    stdout, stderr = tool.communicate(timeout=90)
-    report = "".join(line for line in stderr.splitlines(True) if not line.startswith(NOTICE))
-    return tool.returncode, stdout, report
-
-
-def expect(tool, exit_code, stdout="", stderr=""):
-    ran = result(tool)
-    assert ran == (exit_code, stdout, stderr), ran
+    return launch(*job.split(), JOURNAL, preexec_fn=preexec_fn)
 
 
 def started():
@@ -107,14 +81,6 @@ def expect_sent(kind, expected):
                     if request["type"] == kind:
                         last = {"gains": request["gains"], "controls": request["controls"]}
         assert last == (wanted and exact(wanted)), (desk, kind, str(last)[:500])
-
-
-def wait_for(path):
-    deadline = time.monotonic() + 60
-    while not os.path.exists(path):
-        assert time.monotonic() < deadline, path
-        time.sleep(0.01)
-    os.remove(path)
 
 
 SOUNDCHECK = [
@@ -272,10 +238,10 @@ def test_a_journal_from_before_steps_is_taken_back_the_same_way():
 def test_a_killed_run_lets_go_and_its_recall_never_lands():
     write_verse()
     tool = start("show.json", SOUNDCHECK, monitor={"recall": "touch busy; sleep 3; touch landed"})
-    wait_for("busy")
+    wait_until(lambda: os.path.exists("busy"))
     began = time.monotonic()
     for job in ["show.json", "--undo", "--recover"]:
-        expect(launch(job), 4, "", "Another recall is running.\n")
+        expect(launch(job, JOURNAL), 4, "", RUNNING)
     tool.kill()
     tool.wait()
     expect(start("show.json"), 4, "", UNFINISHED)
@@ -293,9 +259,9 @@ def test_a_killed_run_lets_go_and_its_recall_never_lands():
 def test_sigterm_to_the_tool_alone_cancels():
     write_verse()
     tool = start("show.json", SOUNDCHECK, foh={"read": "touch busy; sleep 60"})
-    wait_for("busy")
+    wait_until(lambda: os.path.exists("busy"))
     tool.send_signal(signal.SIGTERM)
-    expect(tool, 1, "", "The recall was canceled.\nNo desk was changed.\n")
+    expect(tool, 1, "", CANCELED)
     expect(start("--recover"), 2, "", NO_JOURNAL)
 
 
@@ -367,21 +333,4 @@ def test_ten_large_recalls_are_taken_back_at_once():
     expect_sent("recall", controls(everything, lambda i: f"{max(i // 10_000 - 1, 0)}.10"))
 
 
-if len(sys.argv) > 1:
-    bridge(sys.argv[1])
-else:
-    for test in [
-        test_a_show_with_a_recovery_and_an_undo,
-        test_several_cues_are_taken_back_at_once,
-        test_a_journal_from_before_steps_is_taken_back_the_same_way,
-        test_a_killed_run_lets_go_and_its_recall_never_lands,
-        test_sigterm_to_the_tool_alone_cancels,
-        test_a_recovery_without_a_journal_makes_nothing,
-        test_no_recall_is_sent_unless_the_next_run_would_find_the_reverts,
-        test_a_confirmed_scene_that_cant_be_noted_comes_with_a_warning,
-        test_a_file_size_limit_is_a_failed_save,
-        test_large_states_and_odd_values_come_back_as_they_were_written,
-        test_ten_large_recalls_are_taken_back_at_once,
-    ]:
-        shutil.rmtree("gig", ignore_errors=True)
-        test()
+main(globals())

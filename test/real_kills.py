@@ -13,25 +13,24 @@ import runpy
 import select
 import shutil
 import signal
-import subprocess
 import sys
 import time
 
-DESKS = ["foh", "monitor", "broadcast"]
-SELF = os.path.abspath(__file__)
-DEMO = os.path.join(os.path.dirname(SELF), "..", "demo")
-REVERTED = "All three desks were reverted.\n"
+from harness import (
+    REVERTED, RUNNING, SCRIPT, UNCHANGED, UNFINISHED, expect, launch, main, read, result,
+    wait_until,
+)
+
+DEMO = os.path.join(os.path.dirname(SCRIPT), "..", "demo")
 KILLED = "recall failed: its bridge was killed by signal 9\n"
-UNFINISHED = "The last recall is unfinished. Run with --recover.\n"
-RUNNING = "Another recall is running.\n"
 
 
 def in_shell(prefix):
-    return f'#!/bin/sh\n{prefix} "{sys.executable}" "{SELF}" "$@"\nexit $?\n'
+    return f'#!/bin/sh\n{prefix} "{sys.executable}" "{SCRIPT}" "$@"\nexit $?\n'
 
 
 def in_python(options):
-    call = f"subprocess.call([sys.executable, {SELF!r}, sys.argv[1]], {options})"
+    call = f"subprocess.call([sys.executable, {SCRIPT!r}, sys.argv[1]], {options})"
     return f"#!{sys.executable}\nimport subprocess, sys\nsys.exit({call})\n"
 
 
@@ -63,29 +62,8 @@ def bridge(desk):
     runpy.run_path(f"{DEMO}/bridge.py")
 
 
-def wait_until(condition):
-    deadline = time.monotonic() + 60
-    while not condition():
-        assert time.monotonic() < deadline
-        time.sleep(0.01)
-
-
-def read(path):
-    with open(path) as file:
-        return file.read()
-
-
-def launch(*words, timeout="60s"):
-    bridges = [f"--{desk}=./wrapper" for desk in DESKS]
-    # Files and not pipes, which a leftover would keep open.
-    with open("out", "w") as out, open("err", "w") as err:
-        command = [os.environ["PROGRAM"], f"--timeout={timeout}", *bridges, *words]
-        return subprocess.Popen(command, stdout=out, stderr=err)
-
-
-def expect(tool, exit_code, stdout="", stderr=""):
-    ran = (tool.wait(90), read("out"), read("err"))
-    assert ran == (exit_code, stdout, stderr), (os.getcwd(), ran)
+def start(*words, **options):
+    return launch(*words, bridge="./wrapper", to_files=True, **options)
 
 
 def children(pid):
@@ -110,6 +88,11 @@ def kill(pids):
             os.kill(pid, number)
 
 
+def set_adopts_orphans(adopts):
+    set_child_subreaper = 36
+    assert ctypes.CDLL(None).prctl(set_child_subreaper, int(adopts), 0, 0, 0) == 0
+
+
 def release():
     open("release", "w").close()
 
@@ -124,7 +107,7 @@ def a_recall_that_must_not_last(wrapper, *options):
         with open("wrapper", "w") as file:
             file.write(WRAPPERS[wrapper])
         os.chmod("wrapper", 0o755)
-        tool = launch(f"{DEMO}/show.json", *options)
+        tool = start(f"{DEMO}/show.json", *options)
         wait_until(lambda: os.path.lexists("busy") and read("requests").count("recall") == 3)
         monitor = os.pidfd_open(int(os.readlink("busy")))
         try:
@@ -139,7 +122,7 @@ def test_a_killed_runs_recall_doesnt_land_after_its_recovery():
     with a_recall_that_must_not_last("shell", "--journal=journal") as tool:
         kill([tool.pid, *children(tool.pid)])
         tool.wait()
-        recovery = launch("--recover", "--journal=journal")
+        recovery = start("--recover", "--journal=journal")
         time.sleep(1.5)
         release()
         expect(recovery, 0, REVERTED)
@@ -154,12 +137,12 @@ def test_whatever_dies_with_the_tool_a_recovery_is_refused_or_final():
                 tool.wait()
                 if kills_own:
                     sent = read("requests")
-                    recovery = launch("--recover", "--journal=journal", timeout="300ms")
+                    recovery = start("--recover", "--journal=journal", timeout="300ms")
                     expect(recovery, 4, "", RUNNING)
-                    expect(launch("--undo", "--journal=journal"), 4, "", UNFINISHED)
+                    expect(start("--undo", "--journal=journal"), 4, "", UNFINISHED)
                     assert read("requests") == sent
                     release()
-                expect(launch("--recover", "--journal=journal"), 0, REVERTED)
+                expect(start("--recover", "--journal=journal"), 0, REVERTED)
 
 
 def test_a_recall_doesnt_land_after_a_live_runs_reverts():
@@ -178,33 +161,25 @@ def test_whatever_dies_under_a_live_run_its_reverts_are_final():
                     + children(own) * ("wrapper" in victims)
                     + others * ("every" in victims)
                 )
-                assert tool.wait(90) == 1 and read("err").endswith(REVERTED), read("err")
-                assert f"monitor: {KILLED}" in read("err"), read("err")
+                exit_code, _, report = result(tool)
+                assert exit_code == 1 and report.endswith(REVERTED), report
+                assert f"monitor: {KILLED}" in report, report
 
 
 def test_a_child_that_the_tool_was_started_with_is_left_alone():
     with open("crash", "w") as file:
         file.write("#!/bin/sh\nexit 70\n")
     os.chmod("crash", 0o755)
-    command = [os.environ["PROGRAM"], f"{DEMO}/show.json", *(f"--{d}=./crash" for d in DESKS)]
-    script = 'exec "$@" 2> >(cat)'
-    ran = subprocess.run(["bash", "-c", script, "bash", *command], capture_output=True, text=True)
-    assert ran.returncode == 1 and ran.stdout.endswith("No desk was changed.\n"), ran
+    with_child = ["bash", "-c", 'exec "$@" 2> >(cat)', "bash"]
+    exit_code, output, _ = result(launch(f"{DEMO}/show.json", bridge="./crash", through=with_child))
+    assert exit_code == 1 and output.endswith(UNCHANGED), (exit_code, output)
 
 
 def test_a_leftover_that_has_exited_holds_up_no_recovery():
-    """From here on this script adopts the leftovers, and never collects them."""
-    set_child_subreaper = 36
-    assert ctypes.CDLL(None).prctl(set_child_subreaper, 1, 0, 0, 0) == 0
+    """This script adopts the leftovers, and never collects them."""
+    set_adopts_orphans(True)
     test_a_killed_runs_recall_doesnt_land_after_its_recovery()
+    set_adopts_orphans(False)
 
 
-if len(sys.argv) > 1:
-    bridge(sys.argv[1])
-else:
-    test_a_killed_runs_recall_doesnt_land_after_its_recovery()
-    test_whatever_dies_with_the_tool_a_recovery_is_refused_or_final()
-    test_a_recall_doesnt_land_after_a_live_runs_reverts()
-    test_whatever_dies_under_a_live_run_its_reverts_are_final()
-    test_a_child_that_the_tool_was_started_with_is_left_alone()
-    test_a_leftover_that_has_exited_holds_up_no_recovery()
+main(globals())
