@@ -235,6 +235,31 @@ def test_a_journal_from_before_steps_is_taken_back_the_same_way():
     go_back_through_the_song()
 
 
+def test_a_gain_that_changed_owners_is_taken_back_through_the_first():
+    intro = [('"vocal":31', '"fader":0'), ("", ""), ("", "")]
+    states = states_with('"vocal":20.50', '"fader":-10.0', '"wedge":-20', '"fader":-30')
+    recall_cue({"vocal": "foh"}, intro, states)
+
+    verse = settings('"vocal":28', '"wedge":-6')
+    write_snapshot({"vocal": "monitor"}, [settings('"vocal":40'), verse, settings()])
+    states = states_with('"vocal":31', '"fader":0', '"wedge":-20', '"fader":-30')
+    expect(start("show.json", states), 0, CONFIRMED)
+    expect_sent("recall", [settings(), verse, settings()])
+
+    states = states_with('"vocal":28', '"fader":0', '"wedge":-6', '"fader":-30')
+    expect(start("--undo --steps 2", states), 0, UNDONE)
+    undo = [settings('"vocal":20.50', '"fader":-10.0'), settings("", '"wedge":-20'), settings()]
+    expect_sent("recall", undo)
+
+
+def test_another_file_in_the_journals_place_is_damage():
+    os.makedirs("gig/journal")
+    with open("gig/journal/recalls.journal", "w") as file:
+        file.write("set list\n")
+    expect(start("--recover"), 2, "", "recall: the journal is damaged\n")
+    assert started() == []
+
+
 def test_a_killed_run_lets_go_and_its_recall_never_lands():
     write_verse()
     tool = start("show.json", SOUNDCHECK, monitor={"recall": "touch busy; sleep 3; touch landed"})

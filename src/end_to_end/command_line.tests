@@ -20,6 +20,12 @@ test "a bad command line or snapshot starts no bridge" with scenarios {
       stderr: "recall: invalid snapshot: monitor owns \"kick\", but has no gain for it\n",
     }
 
+    write_file("show.json", show.replace(`"kick": 13`, `"snare": 13`))
+    expect run_command(arguments) == CommandResult {
+      exit_code: 2,
+      stderr: "recall: invalid snapshot: broadcast has a gain for \"snare\", which has no owner\n",
+    }
+
     expect Exec.calls.is_empty()
   })
 }

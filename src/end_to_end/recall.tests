@@ -4,6 +4,7 @@ import sim
 import server/scenarios { CommandResult, run_command, start_command, wait, write_file }
 import ../desk { Desk }
 import ../main { arguments, by_preamp, preamps, reason_for, show_mix, with_show }
+import ../samples { show }
 import ../stage { Mishap, Rig, Stage, Stray, soundcheck_mix }
 
 with Stage = Rig.new()
@@ -73,6 +74,18 @@ test "a mishap in the capture changes nothing" (desk: Desk, mishap: Mishap) with
   })
 }
 
+test "a control that its desk doesn't report stops the recall" with scenarios {
+  with_show(() => {
+    write_file("show.json", show.replace(`"fader": -6`, `"talkback": true`))
+    ran = run_command(arguments)
+    expect ran.exit_code == 1 and ran.stdout == "" and Stage.take_changes().is_empty()
+    expect ran.stderr.lines() == [
+      `monitor: capture failed: its state has no "talkback", so that couldn't be reverted`,
+      "No desk was changed.",
+    ]
+  })
+}
+
 test "a mishap in the recall reverts every desk, for good" (desk: Desk, mishap: Mishap)
     with scenarios {
   with_show(() => {
@@ -120,6 +133,19 @@ test "a revert survives one mishap, and a second is reported" (
         == CommandResult { exit_code: 1, stderr: "{cause}\nAll three desks were reverted.\n" }
       expect Stage.heard() == soundcheck_mix()
     }
+  })
+}
+
+test "a bridge that exits at its revert is replaced, and the next one confirms it" with scenarios {
+  with_show(() => {
+    Stage.plan_mishap(:broadcast, "recall", :reject)
+    Stage.plan_mishap(:monitor, "revert", :crash)
+    expect run_command(arguments) == CommandResult {
+      exit_code: 1,
+      stderr: "broadcast: recall failed: {reason_for(:reject)}\nAll three desks were reverted.\n",
+    }
+
+    expect Exec.calls[3..] == [["bridge", "monitor"]] and Stage.heard() == soundcheck_mix()
   })
 }
 
