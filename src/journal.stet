@@ -85,11 +85,13 @@ pub fn Journal.wait_for_leftovers(self, timeout: Duration) -> Bool {
   leftovers.wait_for_marked(@folder, timeout)
 }
 
-pub fn Journal.note_recovery(edit self, faults: Faults) {
+// Returns why that couldn't be saved, or none if it was.
+pub fn Journal.note_recovery(edit self, faults: Faults) -> Text? {
   require @history.unfinished is not none
 
   @history.note_reverts(faults)
-  @save()
+  @save() catch e { return e.unquoted() }
+  none
 }
 
 fn Journal.save(self) {

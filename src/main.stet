@@ -5,7 +5,6 @@ import cli
 import exec
 import io
 import sockets
-import system
 import unix
 import ./bridges { Bridges }
 import ./desk { PerDesk }
@@ -13,7 +12,7 @@ import ./history { History }
 import ./interrupts { Interrupts, StopSignals }
 import ./journal { Journal, NoJournal, Unusable }
 import ./leftovers { Marks }
-import ./recall { Desks, Purpose, Recorder, Steps }
+import ./recall { Desks, Outcome, Purpose, Recorder, Steps }
 import ./report
 import ./restart
 import ./snapshot { Snapshot }
@@ -35,9 +34,6 @@ data Options {
     [snapshot is not none, undo, recover].count(is_given => is_given) <= 1,
     "give just one of SNAPSHOT, --undo and --recover",
     steps is none or undo, "--steps needs --undo"
-
-const in_use_report: LogLine = "Another recall is running."
-const damage_report: LogLine = "recall: the journal is damaged"
 
 type Job = recall(Snapshot) | undo(Steps) | recover
 
@@ -90,11 +86,10 @@ fn main() -> u8 {
   options = cli.read<Options>("recall") catch e { return cli.report(e) }
   restart.with_signals_blocked()
   job = read_job(options) catch e {
-    return match e {
-      io.Error(cause) => io.report(2, "recall: {cause}")
-      snapshot.Invalid(why) =>
-        io.report(2, "recall: invalid snapshot: {system.unquoted_line(why.message())}")
-    }
+    return report.refuse(match e {
+      io.Error(cause) => :unreadable_snapshot(cause)
+      snapshot.Invalid(why) => :invalid_snapshot(why)
+    })
   }
 
   // To stop or pause halfway would leave the desks in disagreement, and the timeout bounds every
@@ -158,27 +153,25 @@ fn run_with_journal(folder: Path, job: Job, options: Options) -> u8 {
   }
 
   var opened = journal.open(folder, must_exist: job is :recover) catch e {
-    return match e {
-      Unusable(:in_use) => io.report(4, in_use_report)
-      Unusable(:damaged) => io.report(2, damage_report)
-      Unusable(:absent) => io.report(2, "There is no journal in that folder.")
-      io.Error(cause) => io.report(2, "recall: the journal can't be opened: {cause}")
-    }
+    return report.refuse(match e {
+      Unusable(:in_use) => :in_use
+      Unusable(:damaged) => :damaged_journal
+      Unusable(:absent) => :no_journal
+      io.Error(cause) => :unreadable_journal(cause)
+    })
   }
 
   match job {
     :recover => recover_and_report(edit opened, options)
-    _ if opened.history.unfinished is not none =>
-      io.report(4, "The last recall is unfinished. Run with --recover.")
+    _ if opened.history.unfinished is not none => report.refuse(:unfinished)
     :recall(show) => {
       marks = opened.marks()
       with Recorder = edit opened { recall_and_report(:recall, show, options, marks) }
     }
     :undo(steps) => {
       left = opened.history.undos.size
-      if left == 0 { return io.report(2, "There is nothing to undo.") }
-      if left < steps { return io.report(2, "Only {left} can be undone.") }
-      undo = opened.history.undo(steps) catch _ { return io.report(2, damage_report) }
+      if left < steps { return report.refuse(:too_few_undos(left)) }
+      undo = opened.history.undo(steps) catch _ { return report.refuse(:damaged_journal) }
       marks = opened.marks()
       with Recorder = edit opened { recall_and_report(:undo(steps), undo, options, marks) }
     }
@@ -204,21 +197,12 @@ fn recover_and_report(edit opened: Journal, options: Options) -> u8 {
   // The journal is told how the recovery ended.
   claim after recall.recover(_) returned faults { Journal.note_recovery(_, faults) called }
 
-  unfinished = opened.history.unfinished else {
-    print_success("There is nothing to recover.")
-    return 0
-  }
-
-  if not opened.wait_for_leftovers(options.timeout) { return io.report(4, in_use_report) }
+  unfinished = opened.history.unfinished else return report.nothing_to_recover()
+  if not opened.wait_for_leftovers(options.timeout) { return report.refuse(:in_use) }
   var desks = Bridges.new(bridge_commands(options), options.timeout, opened.marks())
   faults = with Desks = edit desks { recall.recover(unfinished) }
-  opened.note_recovery(faults) catch e { print_journal_failure(e.unquoted()) }
-  if recall.is_clear(faults) {
-    print_success(report.recovery_text(faults))
-  } else {
-    io.print_error(report.recovery_text(faults))
-  }
-
+  journal_failure = opened.note_recovery(faults)
+  report.print_recovery(faults, journal_failure)
   desks.close()
   report.recovery_exit_code(faults)
 }
@@ -231,7 +215,7 @@ fn recall_and_report(purpose: Purpose, show: Snapshot, options: Options, take ma
 
   // The journal is told how the run ended before anything is printed.
   claim before io.print_error(_) { Recorder.finish called }
-  claim before print_success(_) { Recorder.finish called }
+  claim before report.print_success(_) { Recorder.finish called }
   claim before Recorder.finish(noted_purpose, noted_show, noted_outcome) {
     noted_purpose == purpose
       and identical(noted_show, show)
@@ -244,35 +228,17 @@ fn recall_and_report(purpose: Purpose, show: Snapshot, options: Options, take ma
 
   // First, so that the report is the last thing written.
   if outcome is :canceled(_) { desks.kill() }
-  noted = Recorder.finish(purpose, show, outcome)
-  match noted {
-    :saved => {}
-    :failed(cause) => print_journal_failure(cause)
-    :timed_out | :canceled | :malformed => print_journal_failure("it timed out")
-  }
-
-  if outcome is :recalled {
-    if noted is not :saved { io.print_error(report.recovery_warning) }
-    print_success(report.text(outcome, purpose))
-  } else {
-    io.print_error(report.text(outcome, purpose))
-  }
-
-  // No recall follows a failed capture or save, so the wait for the bridges to exit can be canceled
-  // too.
-  desks.close()
-  if outcome is :not_captured(_) | :not_recorded(_) and desks.check_for_cancel() {
-    io.print_error(report.canceled)
-  }
-
+  journal_failure = recall.note_end(purpose, show, outcome)
+  report.print_recall(outcome, purpose, journal_failure)
+  close_after(outcome, edit desks)
   report.exit_code(outcome)
 }
 
-fn print_journal_failure(cause: Str) {
-  io.print_error("recall: the journal couldn't be brought up to date: {cause}")
-}
-
-// The exit code is about the desks, so lost output mustn't change it, as it would after a print.
-fn print_success(message: Str) {
-  io.write_stdout("{message}\n") catch e { io.print_error("recall: {e.unquoted()}\n{message}") }
+// No recall follows a failed capture or save, so the wait for the bridges to exit can be canceled
+// too.
+fn close_after(outcome: Outcome, edit desks: Bridges) {
+  desks.close()
+  if outcome is :not_captured(_) | :not_recorded(_) and desks.check_for_cancel() {
+    report.print_late_cancel()
+  }
 }

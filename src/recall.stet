@@ -274,6 +274,15 @@ fn Started.revert(take self, snapshot: Snapshot) -> Faults {
   revert_desks(Desk.all, desk => Desks.revert(desk, snapshot.revert_for(desk, captured)))
 }
 
+// Tells the recorder how a run ended. Returns why that couldn't be saved, or none if it was.
+pub fn note_end(purpose: Purpose, snapshot: Snapshot, outcome: Outcome) -> Text? {
+  match Recorder.finish(purpose, snapshot, outcome) {
+    :saved => none
+    :failed(cause) => cause
+    :timed_out | :canceled | :malformed => "it timed out"
+  }
+}
+
 // Puts back the desks that an unfinished run may have left changed.
 pub fn recover(unfinished: Unfinished) -> Faults {
   claim Desks.request_state never called and Desks.recall never called

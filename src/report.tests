@@ -6,7 +6,7 @@ const no_faults: Faults = PerDesk { foh: none, monitor: none, broadcast: none }
 test "every desk that failed is named, with its reason" {
   recall: Faults = PerDesk { foh: :timed_out, monitor: :rejected("a\nb"), broadcast: :killed(9) }
   revert: Faults = PerDesk { foh: :exited(4), monitor: none, broadcast: :garbled("it's noise") }
-  expect text(:reverted(recall, revert)).lines() == [
+  expect text(:reverted(recall, revert), :recall).lines() == [
     "foh: recall failed: it timed out",
     `monitor: recall failed: the desk rejected it: "a\nb"`,
     "broadcast: recall failed: its bridge was killed by signal 9",
@@ -17,7 +17,8 @@ test "every desk that failed is named, with its reason" {
 }
 
 test "a failed capture says that nothing changed" {
-  expect text(:not_captured(PerDesk { ..no_faults, monitor: :unreported("eq") })).lines() == [
+  faults: Faults = PerDesk { ..no_faults, monitor: :unreported("eq") }
+  expect text(:not_captured(faults), :recall).lines() == [
     `monitor: capture failed: its state has no "eq", so that couldn't be reverted`,
     "No desk was changed.",
   ]
