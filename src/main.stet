@@ -4,16 +4,14 @@ must only panic explicitly
 import cli
 import exec
 import io
-import sockets
-import unix
 import ./bridges { Bridges }
 import ./desk { PerDesk }
 import ./history { History }
-import ./interrupts { Interrupts, StopSignals }
+import ./interrupts { Interrupts }
 import ./journal { Journal, NoJournal, Unusable }
 import ./leftovers { Marks }
 import ./recall { Desks, Outcome, Purpose, Recorder, Steps }
-import ./report
+import ./report { Refusal }
 import ./restart
 import ./snapshot { Snapshot }
 
@@ -29,13 +27,6 @@ data Options {
   steps: Steps?,           // with --undo, take back the latest N recalls together
   recover: Bool,           // put the desks back after an unfinished run, in place of SNAPSHOT
 }
-  where journal is not none or not (undo or recover), "--undo and --recover need --journal",
-    snapshot is not none or undo or recover, "too few arguments for SNAPSHOT: expected 1",
-    [snapshot is not none, undo, recover].count(is_given => is_given) <= 1,
-    "give just one of SNAPSHOT, --undo and --recover",
-    steps is none or undo, "--steps needs --undo"
-
-type Job = recall(Snapshot) | undo(Steps) | recover
 
 type Timeout = Duration where it > 0s, "must be more than 0s"
 
@@ -46,6 +37,27 @@ Options is cli.Cli {
   broadcast as "--broadcast PROGRAM",
   journal as "--journal FOLDER",
   steps as "--steps N"
+}
+
+// What a run starts from. An undo and a recovery have nothing but the journal.
+type Source = snapshot(Path) | journal(Path)
+
+// Fails if the options don't go together.
+fn Options.source(self) -> Source {
+  source: Source = if @undo or @recover {
+    folder = @journal else fail cli.invalid("recall", "--undo and --recover need --journal")
+    :journal(folder.path())
+  } else {
+    file = @snapshot else fail cli.invalid("recall", "too few arguments for SNAPSHOT: expected 1")
+    :snapshot(file.path())
+  }
+
+  if [@snapshot is not none, @undo, @recover].count(is_given => is_given) > 1 {
+    fail cli.invalid("recall", "give just one of SNAPSHOT, --undo and --recover")
+  }
+
+  if @steps is not none and not @undo { fail cli.invalid("recall", "--steps needs --undo") }
+  source
 }
 
 // A bridge is told its desk's name, so that one program can serve several desks.
@@ -75,136 +87,132 @@ fn main() -> u8 {
 
   claim never uses exec.start except [recall.run, recall.recover, restart.with_signals_blocked]
 
-  // The exit code is the one for how the recall ended.
-  claim every recall.run(_) returned outcome { result == report.exit_code(outcome) }
-  claim every recall.recover(_) returned faults { result == report.recovery_exit_code(faults) }
-  claim recall.run called
-    or recover_and_report called
-    or result is 2 | 4
-    or cli.read<Options> failed
-
-  options = cli.read<Options>("recall") catch e { return cli.report(e) }
-  restart.with_signals_blocked()
-  job = read_job(options) catch e {
-    return report.refuse(match e {
-      io.Error(cause) => :unreadable_snapshot(cause)
-      snapshot.Invalid(why) => :invalid_snapshot(why)
-    })
-  }
-
-  // To stop or pause halfway would leave the desks in disagreement, and the timeout bounds every
-  // wait. So signals go to a queue, which is only read until the first recall is sent.
-  catchable = unix.SignalKind.all.filter(signal => signal.can_be_received)
-  sockets.receive_signals(catchable, queue => {
-    with Interrupts = StopSignals { queue } {
-      if options.journal is some(folder) {
-        run_with_journal(folder.path(), job, options)
-      } else {
-        :recall(show) = job else panic("the other jobs need a journal")
-        with Recorder = NoJournal {} {
-          recall_and_report(:recall, show, options, leftovers.no_marks())
-        }
-      }
-    }
-  })
-}
-
-fn read_job(options: Options) -> Job {
-  if options.undo { return :undo(options.steps else 1) }
-  file = options.snapshot else return :recover
-  :recall(snapshot.parse(io.read(file.path())))
-}
-
-fn run_with_journal(folder: Path, job: Job, options: Options) -> u8 {
-  proved require if job is :recall(show) { show.has_owners_gains() }
-
-  claim journal.open.calls.size == 1
-  claim recall.run.calls.size + recall.recover.calls.size <= 1
-  claim every recall.run(_) returned outcome { result == report.exit_code(outcome) }
-  claim every recall.recover(_) returned faults { result == report.recovery_exit_code(faults) }
-  claim recall.run called or recover_and_report called or result is 2 | 4
-
-  // No recall or undo follows an unfinished run, and a recovery is of the run that's unfinished.
-  claim before recall.run(_) {
-    any journal.open(_) returned found { found.history.unfinished is none }
-  }
-
+  // A recovery is of the run that's unfinished.
   claim before recall.recover(given) {
     any journal.open(_) returned found {
       found.history.unfinished is some(run) and identical(given, run)
     }
   }
 
-  // A recovery only gives the all clear for a journal that it has read, and makes no folder.
-  claim if job is :recover and result == 0 { journal.decode returned some(_) }
-  claim if job is :recover { io.Folder.open_or_create never called }
+  // The exit code is the one for how the recall ended.
+  claim every recall.run(_) returned outcome { result == report.exit_code(outcome) }
+  claim every recall.recover(_) returned faults { result == report.recovery_exit_code(faults) }
+  claim recall.run called
+    or report.nothing_to_recover called
+    or recall.recover called
+    or result is 2 | 4
+    or cli.read<Options> failed
+
+  options = cli.read<Options>("recall") catch e { return cli.report(e) }
+  source = options.source() catch e { return cli.report(e) }
+  restart.with_signals_blocked()
+  match source {
+    :snapshot(file) => {
+      show = read_snapshot(file) catch refusal { return report.refuse(refusal) }
+      interrupts.hold_signals(signals => with Interrupts = signals { run_recall(show, options) })
+    }
+    :journal(folder) => interrupts.hold_signals(signals => with Interrupts = signals {
+      if options.undo {
+        run_undo(folder, options.steps else 1, options)
+      } else {
+        run_recovery(folder, options)
+      }
+    })
+  }
+}
+
+fn run_recall(show: Snapshot, options: Options) -> u8 {
+  proved require show.has_owners_gains()
+
+  claim journal.open.calls.size == if options.journal is none { 0 } else { 1 }
+  claim before recall.run(_) { options.journal is none or found_nothing_unfinished() }
+  claim before recall_and_report(purpose, given, _) {
+    purpose is :recall and identical(given, show)
+  }
+
+  folder = options.journal else return with Recorder = NoJournal {} {
+    recall_and_report(:recall, show, options, leftovers.no_marks())
+  }
+
+  var opened = open_for_recall(folder.path()) catch refusal { return report.refuse(refusal) }
+  recall_with_journal(edit opened, :recall, show, options)
+}
+
+fn run_undo(folder: Path, steps: Steps, options: Options) -> u8 {
+  claim journal.open.calls.size == 1
+  claim before recall.run(_) { found_nothing_unfinished() }
 
   // An undo is of the latest recalls that are left, and is noted with as many steps as it takes.
   claim before recall_and_report(purpose, show, _) {
-    match job {
-      :recall(given) => purpose is :recall and identical(show, given)
-      :undo(steps) => purpose == :undo(steps) and any journal.open(_) returned found {
-        any History.undo(asked, count) returned undo {
-          identical(asked, found.history) and count == steps and identical(show, undo)
-        }
+    purpose == :undo(steps) and any journal.open(_) returned found {
+      any History.undo(asked, count) returned undo {
+        identical(asked, found.history) and count == steps and identical(show, undo)
       }
-      :recover => false
     }
   }
 
-  var opened = journal.open(folder, must_exist: job is :recover) catch e {
-    return report.refuse(match e {
-      Unusable(:in_use) => :in_use
-      Unusable(:damaged) => :damaged_journal
-      Unusable(:absent) => :no_journal
-      io.Error(cause) => :unreadable_journal(cause)
-    })
+  var opened = open_for_recall(folder) catch refusal { return report.refuse(refusal) }
+  left = opened.history.undos.size
+  if left < steps { return report.refuse(:too_few_undos(left)) }
+  undo = opened.history.undo(steps) catch _ { return report.refuse(:damaged_journal) }
+  recall_with_journal(edit opened, :undo(steps), undo, options)
+}
+
+fn run_recovery(folder: Path, options: Options) -> u8 {
+  claim journal.open.calls.size == 1 and recall.run never called
+
+  // It only gives the all clear for a journal that it has read, and makes no folder.
+  claim if result == 0 { journal.decode returned some(_) }
+  claim io.Folder.open_or_create never called
+
+  var opened = open_journal(folder, must_exist: true) catch refusal {
+    return report.refuse(refusal)
   }
 
-  match job {
-    :recover => recover_and_report(edit opened, options)
-    _ if opened.history.unfinished is not none => report.refuse(:unfinished)
-    :recall(show) => {
-      marks = opened.marks()
-      with Recorder = edit opened { recall_and_report(:recall, show, options, marks) }
-    }
-    :undo(steps) => {
-      left = opened.history.undos.size
-      if left < steps { return report.refuse(:too_few_undos(left)) }
-      undo = opened.history.undo(steps) catch _ { return report.refuse(:damaged_journal) }
-      marks = opened.marks()
-      with Recorder = edit opened { recall_and_report(:undo(steps), undo, options, marks) }
+  recover_and_report(edit opened, options)
+}
+
+fn read_snapshot(path: Path) -> Snapshot {
+  snapshot.parse(io.read(path)) catch e {
+    fail match e {
+      io.Error(cause) => Refusal.unreadable_snapshot(cause)
+      snapshot.Invalid(why) => Refusal.invalid_snapshot(why)
     }
   }
 }
 
-fn recover_and_report(edit opened: Journal, options: Options) -> u8 {
-  // An unfinished run is recovered just if nothing was found to be left of its bridges.
-  claim before recall.recover(_) { leftovers.wait_for_marked returned true }
-  claim recall.recover.calls.size
-    == if old opened.history.unfinished is none or leftovers.wait_for_marked returned false {
-      0
-    } else {
-      1
+fn open_journal(folder: Path, must_exist: Bool) -> Journal {
+  journal.open(folder, must_exist) catch e {
+    fail match e {
+      Unusable(:in_use) => Refusal.in_use
+      Unusable(:damaged) => Refusal.damaged_journal
+      Unusable(:absent) => Refusal.no_journal
+      io.Error(cause) => Refusal.unreadable_journal(cause)
     }
-
-  claim if leftovers.wait_for_marked returned false {
-    result == 4 and Journal.note_recovery never called
   }
+}
 
-  claim every recall.recover(_) returned faults { result == report.recovery_exit_code(faults) }
+// No recall or undo follows an unfinished run.
+fn open_for_recall(folder: Path) -> Journal {
+  opened = open_journal(folder, must_exist: false)
+  if opened.history.unfinished is not none { fail Refusal.unfinished }
+  opened
+}
 
-  // The journal is told how the recovery ended.
-  claim after recall.recover(_) returned faults { Journal.note_recovery(_, faults) called }
+spec fn found_nothing_unfinished() -> Bool {
+  any journal.open(_) returned found { found.history.unfinished is none }
+}
 
-  unfinished = opened.history.unfinished else return report.nothing_to_recover()
-  if not opened.wait_for_leftovers(options.timeout) { return report.refuse(:in_use) }
-  var desks = Bridges.new(bridge_commands(options), options.timeout, opened.marks())
-  faults = with Desks = edit desks { recall.recover(unfinished) }
-  journal_failure = opened.note_recovery(faults)
-  report.print_recovery(faults, journal_failure)
-  desks.close()
-  report.recovery_exit_code(faults)
+fn recall_with_journal(
+  edit opened: Journal,
+  purpose: Purpose,
+  show: Snapshot,
+  options: Options,
+) -> u8 {
+  proved require show.has_owners_gains()
+
+  marks = opened.marks()
+  with Recorder = edit opened { recall_and_report(purpose, show, options, marks) }
 }
 
 fn recall_and_report(purpose: Purpose, show: Snapshot, options: Options, take marks: Marks) -> u8 {
@@ -241,4 +249,33 @@ fn close_after(outcome: Outcome, edit desks: Bridges) {
   if outcome is :not_captured(_) | :not_recorded(_) and desks.check_for_cancel() {
     report.print_late_cancel()
   }
+}
+
+fn recover_and_report(edit opened: Journal, options: Options) -> u8 {
+  // An unfinished run is recovered just if nothing was found to be left of its bridges.
+  claim before recall.recover(_) { leftovers.wait_for_marked returned true }
+  claim recall.recover.calls.size
+    == if old opened.history.unfinished is none or leftovers.wait_for_marked returned false {
+      0
+    } else {
+      1
+    }
+
+  claim if leftovers.wait_for_marked returned false {
+    result == 4 and Journal.note_recovery never called
+  }
+
+  claim every recall.recover(_) returned faults { result == report.recovery_exit_code(faults) }
+
+  // The journal is told how the recovery ended.
+  claim after recall.recover(_) returned faults { Journal.note_recovery(_, faults) called }
+
+  unfinished = opened.history.unfinished else return report.nothing_to_recover()
+  if not opened.wait_for_leftovers(options.timeout) { return report.refuse(:in_use) }
+  var desks = Bridges.new(bridge_commands(options), options.timeout, opened.marks())
+  faults = with Desks = edit desks { recall.recover(unfinished) }
+  journal_failure = opened.note_recovery(faults)
+  report.print_recovery(faults, journal_failure)
+  desks.close()
+  report.recovery_exit_code(faults)
 }

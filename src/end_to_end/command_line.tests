@@ -42,6 +42,8 @@ test "any other mix of options starts no bridge, and makes no journal" with scen
     ("show.json --steps 1 --journal journal", "--steps needs --undo"),
     ("--recover --steps 2 --journal journal", "--steps needs --undo"),
     ("--undo --steps 2", "--undo and --recover need --journal"),
+    ("show.json --undo", "--undo and --recover need --journal"),
+    ("--steps 2", "too few arguments for SNAPSHOT: expected 1"),
   )
 
   with_show(() => {
