@@ -6,8 +6,9 @@ import tasks
 import ./desk { Desk, Fault, PerDesk, Settings }
 import ./exchange { Exchange }
 import ./interrupts { Interrupts }
-import ./leftovers { Marks, Orphans }
+import ./leftovers { Orphans }
 import ./lines { LineBuffer }
+import ./marks { Marks }
 import ./protocol { Answer, Request }
 import ./recall { Desks }
 

@@ -2,6 +2,7 @@ import exec { FakeExec, FakeStreams, Orphan, Script, ScriptStep, Scripts }
 import sim
 import unix
 import ./desk { Fault }
+import ./marks
 
 type NoInterrupts {}
 
@@ -25,7 +26,7 @@ const asked: ScriptStep = :read_until("\n")
 
 fn with_bridges(story: fn(edit Bridges)) {
   commands: PerDesk<Command> = PerDesk { foh: "foh", monitor: "monitor", broadcast: "broadcast" }
-  var bridges = Bridges.new(commands, 5s, leftovers.no_marks())
+  var bridges = Bridges.new(commands, 5s, marks.no_marks())
   story(edit bridges)
   bridges.close()
 }

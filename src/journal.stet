@@ -5,7 +5,7 @@ import crc
 import io
 import ./desk { PerDesk, Settings }
 import ./history { History }
-import ./leftovers { Marks }
+import ./marks { Marks }
 import ./recall { Faults, Outcome, Purpose, Recorder }
 import ./snapshot { Snapshot }
 
@@ -78,11 +78,11 @@ pub Journal is Recorder {
 }
 
 // These let a later recovery find what's left of this run's bridges.
-pub fn Journal.marks(self) -> Marks { leftovers.marks_for(@folder) }
+pub fn Journal.marks(self) -> Marks { marks.marks_for(@folder) }
 
 // Returns false if something of an earlier run's bridges is still there after `timeout`.
 pub fn Journal.wait_for_leftovers(self, timeout: Duration) -> Bool {
-  leftovers.wait_for_marked(@folder, timeout)
+  marks.wait_for_marked(@folder, timeout)
 }
 
 // Returns why that couldn't be saved, or none if it was.

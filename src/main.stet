@@ -9,7 +9,7 @@ import ./desk { PerDesk }
 import ./history { History }
 import ./interrupts { Interrupts }
 import ./journal { Journal, NoJournal, Unusable }
-import ./leftovers { Marks }
+import ./marks { Marks }
 import ./recall { Desks, Outcome, Purpose, Recorder, Steps }
 import ./report { Refusal }
 import ./restart
@@ -131,7 +131,7 @@ fn run_recall(show: Snapshot, options: Options) -> u8 {
   }
 
   folder = options.journal else return with Recorder = NoJournal {} {
-    recall_and_report(:recall, show, options, leftovers.no_marks())
+    recall_and_report(:recall, show, options, marks.no_marks())
   }
 
   var opened = open_for_recall(folder.path()) catch refusal { return report.refuse(refusal) }
@@ -253,15 +253,15 @@ fn close_after(outcome: Outcome, edit desks: Bridges) {
 
 fn recover_and_report(edit opened: Journal, options: Options) -> u8 {
   // An unfinished run is recovered just if nothing was found to be left of its bridges.
-  claim before recall.recover(_) { leftovers.wait_for_marked returned true }
+  claim before recall.recover(_) { marks.wait_for_marked returned true }
   claim recall.recover.calls.size
-    == if old opened.history.unfinished is none or leftovers.wait_for_marked returned false {
+    == if old opened.history.unfinished is none or marks.wait_for_marked returned false {
       0
     } else {
       1
     }
 
-  claim if leftovers.wait_for_marked returned false {
+  claim if marks.wait_for_marked returned false {
     result == 4 and Journal.note_recovery never called
   }
 
