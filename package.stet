@@ -5,7 +5,7 @@ limits src/main.stet
   may read $1, /proc
   may edit $--journal
   may run $--foh foh *, $--monitor monitor *, $--broadcast broadcast *, /usr/bin/env *
-  only src/bridges, src/leftovers, src/marks, src/restart may use programs
+  only src/bridges, src/launcher, src/leftovers, src/marks, src/restart may use programs
   only src/restart may use exec.any_program
   only src/restart may use exec.replace
   only src/recall may use src/recall.Desks

@@ -3,12 +3,12 @@ import children { Children }
 import exec
 import system
 import tasks
-import ./desk { Desk, Fault, PerDesk, Settings }
+import ./desk { Desk, Fault, Settings }
 import ./exchange { Exchange }
 import ./interrupts { Interrupts }
-import ./leftovers { Orphans }
+import ./launcher { Launcher }
+import ./leftovers { Leftovers }
 import ./lines { LineBuffer }
-import ./marks { Marks }
 import ./protocol { Answer, Request }
 import ./recall { Desks }
 
@@ -20,15 +20,14 @@ const max_round_time = 100ms
 // The longest that a wait goes on before we look for a signal.
 const max_wait = max_round_time / 2
 
-type Phase = before_recall | canceled | recalling
+// A run can be canceled until it sends its first recall or revert.
+type Phase = cancelable | canceled | changing_desks
 
 pub type Bridges {
-  commands: PerDesk<Command>,
+  launcher: Launcher,
+  leftovers: Leftovers,
   timeout: Duration,
-  marks: Marks,
-  orphans: Orphans?,
-  in_doubt: Set<Desk> = Set(),  // Something of a bridge that ended may still be running.
-  phase: Phase = :before_recall,
+  phase: Phase = :cancelable,
   running: Children<Desk>,
   output: Map<Desk, LineBuffer>,          // Of each desk's latest bridge.
   exchanges: Map<Desk, Exchange>,         // The latest with each desk.
@@ -39,27 +38,17 @@ pub type Bridges {
 
   // From the first recall or revert on, no signal cuts a wait short.
   claim every method {
-    if old @phase is :recalling { @phase is :recalling }
+    if old @phase is :changing_desks { @phase is :changing_desks }
   }
 
 // `timeout` is how long a bridge has for each answer. A bridge starts when it's first needed.
 pub fn Bridges.new(
-  take commands: PerDesk<Command>,
+  take launcher: Launcher,
+  take leftovers: Leftovers,
   timeout: Duration,
-  take marks: Marks,
 ) -> Bridges {
   running = Children<Desk>.new(max_queued_bytes: system.no_limit)
-  orphans = leftovers.adopt()
-  Bridges {
-    commands,
-    timeout,
-    marks,
-    orphans,
-    running,
-    output: Map(),
-    exchanges: Map(),
-    last_id: 0,
-  }
+  Bridges { launcher, leftovers, timeout, running, output: Map(), exchanges: Map(), last_id: 0 }
 }
 
 pub Bridges is Desks {
@@ -72,12 +61,12 @@ pub Bridges is Desks {
   }
 
   fn recall(edit self, desk: Desk) {
-    @phase = :recalling
+    @phase = :changing_desks
     @exchanges[desk] = @prepared.swap_remove(desk) else panic("the recall was prepared")
   }
 
   fn revert(edit self, desk: Desk, settings: Settings) {
-    @phase = :recalling  // A recovery begins here.
+    @phase = :changing_desks  // A recovery begins here.
     @queue(desk, :revert(settings))
   }
 
@@ -97,10 +86,10 @@ pub Bridges is Desks {
     claim if result is :confirmed { @exchanges.get(desk)?.progress is some(:done(:confirmed)) }
 
     // A leftover could apply the recall after the revert, so then a confirmation doesn't count.
-    claim if result is :confirmed { not @in_doubt.has(desk) }
+    claim if result is :confirmed { not @leftovers.in_doubt.has(desk) }
 
     match @answer(desk) else return :canceled {
-      :confirmed if @in_doubt.has(desk) => :failed(:left_running)
+      :confirmed if @leftovers.in_doubt.has(desk) => :failed(:left_running)
       :confirmed => :confirmed
       :failed(fault) => :failed(fault)
       :captured(_) => panic("the latest request was a recall or a revert")
@@ -110,7 +99,7 @@ pub Bridges is Desks {
 
 // Returns true if the run was interrupted, and no recall had been sent by then.
 pub fn Bridges.check_for_cancel(edit self) -> Bool {
-  if @phase is :before_recall {
+  if @phase is :cancelable {
     match Interrupts.poll() {
       :interrupted => @phase = :canceled
       :quiet | :timed_out | :canceled | :malformed => {}
@@ -139,7 +128,7 @@ pub fn Bridges.close(edit self) {
     while @running.next() is not none {}
   }
 
-  if @orphans is some(orphans) { _ = orphans.end(@timeout) }
+  @leftovers.end_all(@timeout)
 }
 
 fn Bridges.queue(edit self, desk: Desk, take request: Request) {
@@ -227,26 +216,12 @@ fn Bridges.begin_if_unsent(edit self, desk: Desk) {
   edit exchange = @exchanges.get(desk) else return
   if exchange.progress is not :unsent(_) { return }
   if not @running.has(desk) {
-    _ = @running.add(desk, start(@commands.at(desk), @marks))
+    _ = @running.add(desk, @launcher.start(desk))
     @output[desk] = LineBuffer.new()
   }
 
   // A bridge that no longer takes input goes on to exit or time out, which is then its answer.
   _ = @running.send(desk, exchange.begin())
-}
-
-fn start(command: Command, marks: Marks) -> exec.StartResult {
-  var options = exec.Start {
-    input: :pipe,
-    output: :pipe,
-    error: :inherit,
-    // Whatever it started dies with it, and it doesn't get the terminal's Ctrl-C.
-    group: :tree(0s),
-    input_permit: exec.any_input(),
-  }
-
-  marks.put_on(edit options)
-  exec.start(command, options)
 }
 
 // Returns the time that was spent dropping lines.
@@ -268,10 +243,7 @@ fn Bridges.receive(edit self, desk: Desk, bytes: [u8]) -> Duration {
 }
 
 fn Bridges.note_exit(edit self, desk: Desk, status: exec.ExitStatus) {
-  // A watcher that gets SIGKILL looks like a bridge that did, but leaves its processes running.
-  is_gone = if @orphans is some(orphans) { orphans.end(@timeout) } else { status is not :killed(9) }
-  if not is_gone { @in_doubt.add(desk) }
-
+  @leftovers.end_after_exit(desk, status, @timeout)
   edit exchange = @exchanges.get(desk) else panic("a bridge only starts for a request")
   exchange.note_exit(status)
 }

@@ -1,7 +1,7 @@
 import exec { FakeExec, FakeStreams, Orphan, Script, ScriptStep, Scripts }
 import sim
 import unix
-import ./desk { Fault }
+import ./desk { Fault, PerDesk }
 import ./marks
 
 type NoInterrupts {}
@@ -26,7 +26,8 @@ const asked: ScriptStep = :read_until("\n")
 
 fn with_bridges(story: fn(edit Bridges)) {
   commands: PerDesk<Command> = PerDesk { foh: "foh", monitor: "monitor", broadcast: "broadcast" }
-  var bridges = Bridges.new(commands, 5s, marks.no_marks())
+  var bridges =
+    Bridges.new(Launcher { commands, marks: marks.no_marks() }, leftovers.start_adopting(), 5s)
   story(edit bridges)
   bridges.close()
 }
@@ -347,7 +348,7 @@ test "a bridge's leftovers are ended before its request is, but not the tool's e
   with_bridges((edit bridges) => {
     Exec.orphans.push(Orphan { pid: 901, is_running: true, ignores_signals: true })
     expect bridges.ask(:foh, :recall(Settings {})) == :failed(:exited(7))
-    expect Exec.adopted() == :ok([900]) and bridges.in_doubt.is_empty()
+    expect Exec.adopted() == :ok([900]) and bridges.leftovers.in_doubt.is_empty()
     Exec.orphans.push(Orphan { pid: 902, is_running: true })
   })
 
@@ -362,6 +363,6 @@ test "where leftovers can't be adopted, only SIGKILL leaves a desk in doubt" {
     signal = each(unix.SignalKind.kill, :term)
     _ = Exec.signal(bridges.running.child(:foh) else panic("it's running"), signal, false)
     expect bridges.ask(:foh, :recall(Settings {})) == :failed(:killed(signal.number))
-    expect bridges.in_doubt.has(:foh) == (signal is :kill)
+    expect bridges.leftovers.in_doubt.has(:foh) == (signal is :kill)
   })
 }

@@ -9,6 +9,8 @@ import ./desk { PerDesk }
 import ./history { History }
 import ./interrupts { Interrupts }
 import ./journal { Journal, NoJournal, Unusable }
+import ./launcher { Launcher }
+import ./leftovers
 import ./marks { Marks }
 import ./recall { Desks, Outcome, Purpose, Recorder, Steps }
 import ./report { Refusal }
@@ -58,15 +60,6 @@ fn Options.source(self) -> Source {
 
   if @steps is not none and not @undo { fail cli.invalid("recall", "--steps needs --undo") }
   source
-}
-
-// A bridge is told its desk's name, so that one program can serve several desks.
-fn bridge_commands(options: Options) -> PerDesk<Command> {
-  PerDesk {
-    foh: "{options.foh.setting()} foh",
-    monitor: "{options.monitor.setting()} monitor",
-    broadcast: "{options.broadcast.setting()} broadcast",
-  }
 }
 
 fn main() -> u8 {
@@ -231,7 +224,7 @@ fn recall_and_report(purpose: Purpose, show: Snapshot, options: Options, take ma
       and identical(noted_outcome, outcome)
   }
 
-  var desks = Bridges.new(bridge_commands(options), options.timeout, marks)
+  var desks = set_up_bridges(options, marks)
   outcome = with Desks = edit desks { recall.run(show) }
 
   // First, so that the report is the last thing written.
@@ -272,10 +265,22 @@ fn recover_and_report(edit opened: Journal, options: Options) -> u8 {
 
   unfinished = opened.history.unfinished else return report.nothing_to_recover()
   if not opened.wait_for_leftovers(options.timeout) { return report.refuse(:in_use) }
-  var desks = Bridges.new(bridge_commands(options), options.timeout, opened.marks())
+  var desks = set_up_bridges(options, opened.marks())
   faults = with Desks = edit desks { recall.recover(unfinished) }
   journal_failure = opened.note_recovery(faults)
   report.print_recovery(faults, journal_failure)
   desks.close()
   report.recovery_exit_code(faults)
+}
+
+// This makes the whole process adopt orphans, so that it can end what its bridges leave behind.
+fn set_up_bridges(options: Options, take marks: Marks) -> Bridges {
+  // A bridge is told its desk's name, so that one program can serve several desks.
+  commands: PerDesk<Command> = PerDesk {
+    foh: "{options.foh.setting()} foh",
+    monitor: "{options.monitor.setting()} monitor",
+    broadcast: "{options.broadcast.setting()} broadcast",
+  }
+
+  Bridges.new(Launcher { commands, marks }, leftovers.start_adopting(), options.timeout)
 }
