@@ -2,10 +2,8 @@
 import bytes { Bytes }
 import json
 import ./desk { Desk }
-import ./recall { Faults, Outcome, Purpose, Steps, Unfinished, failed_desks }
+import ./recall { Faults, Outcome, Purpose, Steps, Unfinished, failed_desks, max_undos }
 import ./snapshot { Snapshot }
-
-const max_undos = 10
 
 pub type History {
   pub readonly unfinished: Unfinished? = none,

@@ -2,6 +2,13 @@
 import ./desk { Desk, Fault, PerDesk, Settings }
 import ./snapshot { Snapshot }
 
+// Stet adds :timed_out, :canceled and :malformed to every operation that waits, even `within
+// forever`, since a caller may have a deadline or be canceled. The tool never does either, but
+// simulations give all three. Each leaves us without an answer, which mustn't pass for success, so
+// it's taken as a timeout.
+const no_answer_from_desk: Fault = :timed_out
+const no_answer_from_recorder = "it timed out"
+
 // Requests don't wait, so the desks work on theirs at the same time. `state` and `confirmation`
 // give the answer to a desk's latest request, once every desk has answered or failed. If the run is
 // canceled first, `state` returns at once, with :unanswered for a desk that has done neither.
@@ -25,8 +32,11 @@ pub port Recorder {
 // An undo is a recall of a snapshot that comes from the journal.
 pub type Purpose = recall | undo(Steps)
 
+// How many of the latest recalls can be undone.
+pub const max_undos = 10
+
 // How many recalls an undo takes back.
-pub type Steps = Int where 1 <= it <= 10
+pub type Steps = Int where 1 <= it <= max_undos
 
 // A run that may have left these desks changed. `captured` has its owners and the states it read.
 pub data Unfinished { captured: Snapshot, desks: List<Desk> }
@@ -187,7 +197,7 @@ pub fn run(snapshot: Snapshot) -> Outcome {
   match Recorder.record(snapshot, captured) {
     :saved => {}
     :failed(cause) => return :not_recorded(cause)
-    :timed_out | :canceled | :malformed => return :not_recorded("it timed out")
+    :timed_out | :canceled | :malformed => return :not_recorded(no_answer_from_recorder)
   }
 
   if is_canceled() { return :canceled(no_faults) }
@@ -254,7 +264,7 @@ fn state_of(desk: Desk, snapshot: Snapshot) -> Reading {
     }
     :failed(fault) => :failed(fault)
     :unanswered => :unanswered
-    :timed_out | :canceled | :malformed => :failed(:timed_out)
+    :timed_out | :canceled | :malformed => :failed(no_answer_from_desk)
   }
 }
 
@@ -279,7 +289,7 @@ pub fn note_end(purpose: Purpose, snapshot: Snapshot, outcome: Outcome) -> Text?
   match Recorder.finish(purpose, snapshot, outcome) {
     :saved => none
     :failed(cause) => cause
-    :timed_out | :canceled | :malformed => "it timed out"
+    :timed_out | :canceled | :malformed => no_answer_from_recorder
   }
 }
 
@@ -338,6 +348,6 @@ fn fault_of(desk: Desk) -> Fault? {
   match Desks.confirmation(desk) {
     :confirmed => none
     :failed(fault) => fault
-    :timed_out | :canceled | :malformed => :timed_out
+    :timed_out | :canceled | :malformed => no_answer_from_desk
   }
 }
