@@ -80,6 +80,9 @@ fn main() -> u8 {
 
   claim never uses exec.start except [recall.run, recall.recover, restart.with_signals_blocked]
 
+  // The restart's own claims say what it runs, and nothing goes around them.
+  claim never uses exec.replace except [restart.with_signals_blocked]
+
   // A recovery is of the run that's unfinished.
   claim before recall.recover(given) {
     any journal.open(_) returned found {

@@ -8,6 +8,19 @@ const blocking = "--block-signal=TTIN,TTOU,ABRT,TRAP,ILL,BUS,FPE,SEGV,SYS,STKFLT
 
 // Only returns once the signals are blocked, or if they can't be. Call it before reading any input.
 pub fn with_signals_blocked() {
+  // The limits let env run anything, so these hold it to this same program, with its own arguments.
+  claim never uses programs except [exec.run, exec.replace]
+  claim before exec.run(command) { runs_this_program(command.words(), ["--help"]) }
+  claim before exec.replace(command) {
+    words = command.words()
+    any Env.args() returned own { runs_this_program(words, own.map(word => "{word}")) }
+  }
+
+  // Env takes a path with `=` in it for a variable, and would then run the first argument instead.
+  claim before exec.replace(_) {
+    any exec.run(_) returned trial { trial.status is :exited(0) }
+  }
+
   if Env.get("RECALL_NO_RESTART") is not none { return }
   :ok(program) = Process.program_path() else return
 
@@ -26,4 +39,13 @@ pub fn with_signals_blocked() {
 fn through_env(program: Text, arguments: List<Text>) -> Command {
   words: List<Text> = [blocking, program]
   exec.any_program("/usr/bin/env", words + arguments)
+}
+
+// A command that was rejected has no words, and never starts.
+spec fn runs_this_program(words: [Text], arguments: [Text]) -> Bool {
+  option = "--block-signal=TTIN,TTOU,ABRT,TRAP,ILL,BUS,FPE,SEGV,SYS,STKFLT"
+  words.is_empty()
+    or any Process.program_path() returned :ok(program) {
+      words == ["/usr/bin/env", option, program] + arguments
+    }
 }

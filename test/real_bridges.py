@@ -8,6 +8,7 @@ import fcntl
 import json
 import os
 import select
+import shutil
 import signal
 import subprocess
 import sys
@@ -42,6 +43,8 @@ def bridge(desk):
         request = json.loads(line)
         kind = request["type"]
         if kind == "read":
+            if "copies_command" in plan:
+                shutil.copyfile(f"/proc/{os.environ['TOOL']}/cmdline", "command")
             if "stalls_tool" in plan:
                 stall_tool(plan["stalls_tool"])
             if "cancels" in plan:
@@ -135,13 +138,13 @@ def flood(ending):
         sys.stdout.buffer.write(data)
 
 
-def start(plan, **options):
+def start(plan, *words, **options):
     foh = {"controls": controls(plan.get("controls", 0))}
     with open("show.json", "w") as file:
         json.dump({"owners": {}, "desks": {"foh": foh, "monitor": {}, "broadcast": {}}}, file)
     with_plan = ["env", f"FOH={json.dumps(plan)}", "sh", "-c", 'TOOL=$$ exec "$@"', "sh"]
     # It has its own group, as a shell's job does. Ctrl-Z can't suspend a session's leader.
-    return launch("show.json", through=with_plan, process_group=0, **options)
+    return launch("show.json", *words, through=with_plan, process_group=0, **options)
 
 
 def test_stray_lines_are_dropped():
@@ -196,6 +199,16 @@ def test_signals_stop_neither_the_tool_nor_a_bridge():
     expect(start({"signals": signals, "recall": REJECTED}), 1, "", REFUSAL + REVERTED)
     crash = "foh: recall failed: its bridge exited with code 70\n"
     expect(start({"signals": signals, "recall": "crash"}), 1, "", crash + REVERTED)
+
+
+def test_env_restarts_this_program_with_its_own_arguments():
+    odd = os.fsdecode(b"--journal=a b=$HOME '\\ \xff")
+    tool = start({"copies_command": True}, odd)
+    expect(tool, 0, CONFIRMED)
+    program = os.environ["PROGRAM"]
+    words = [os.path.realpath(program), *tool.args[tool.args.index(program) + 1 :]]
+    with open("command", "rb") as file:
+        assert file.read().split(b"\0")[:-1] == list(map(os.fsencode, words))
 
 
 def test_job_control_doesnt_suspend_a_recall():

@@ -37,6 +37,13 @@ cp "$PROGRAM" a=b
 (PROGRAM=./a=b; expect_exit 0 recall "$demo/show.json")
 expect_text out 'All three desks confirmed the snapshot.'
 
+# Env would take that path for a variable, and run the first argument.
+printf '#!/bin/sh\ntouch ran\n' > script
+chmod +x script
+(PROGRAM=./a=b; expect_exit 2 recall ./script)
+expect_text err 'recall: invalid snapshot: '
+[ ! -e ran ]
+
 # The exit code is about the desks, whatever becomes of the report.
 full_output() { "$@" > /dev/full; }
 closed_output() { "$@" >&-; }
